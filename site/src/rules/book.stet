@@ -1,27 +1,85 @@
 // The customer book. Its fields can only be changed here and in its parts, so the claims on it hold
 // whatever the page does.
 import json { Json }
-import ./details { CompanyId, Details }
+import ./changes { Change, Edit, Merge, find_source }
+import ./details { CompanyId, Details, Field }
+import ./forwarding { Forwarding }
 import ./records { Content, RecordId }
 
+part merging
+
+// `home` is the company that the record was added to. A merge leaves that as it is.
 pub data Record { home: CompanyId, added: Moment, content: Content }
 
 // Why the book wouldn't make a change.
-pub type Refusal = no_such_company | no_such_record | not_empty
+pub type Refusal = no_such_company | no_such_record | not_empty | not_separate
 
 pub type Book {
   // Each company as it was first entered.
   pub readonly entered: Map<CompanyId, Details> = Map(),
   pub readonly records: Map<RecordId, Record> = Map(),
+  pub readonly changes: List<Change> = [],
+  pub readonly forwarding: Forwarding = Forwarding(),
   next_id: Int = 1,
 }
   claim every id, _ in @entered { Int(id) < @next_id }
   claim every id, _ in @records { Int(id) < @next_id }
+  // Every record and every link leads to a company that's in the book.
   claim every _, record in @records { @entered.has(record.home) }
+  claim every id, _ in @forwarding.trails {
+    @entered.has(id) and @entered.has(@forwarding.survivor(id))
+  }
 
 pub Book is Json
 
 pub fn Book.new() -> Book { Book {} }
+
+pub fn Book.survivor(self, id: CompanyId) -> CompanyId { @forwarding.survivor(id) }
+
+// Whether a company is in the book, and hasn't been merged into another.
+pub fn Book.stands(self, id: CompanyId) -> Bool {
+  @entered.has(id) and not @forwarding.is_merged(id)
+}
+
+pub fn Book.companies(self) -> List<CompanyId> {
+  claim every id: CompanyId { result.has(id) == @stands(id) }
+
+  @entered.keys().filter(id => @stands(id))
+}
+
+// Returns the company that a link to `id` opens.
+pub fn Book.open(self, id: CompanyId) -> CompanyId? {
+  claim if result is some(opened) { @stands(opened) } else { not @entered.has(id) }
+
+  if @entered.has(id) { @survivor(id) } else { none }
+}
+
+pub fn Book.owner(self, record: Record) -> CompanyId { @survivor(record.home) }
+
+pub fn Book.attached(self, company: CompanyId) -> Map<RecordId, Record> {
+  @records.filter((_, record) => @owner(record) == company)
+}
+
+// No record is ever stranded where nobody can see it.
+pub proof fn every_record_shows(book: Book) {
+  claim every id, record in book.records {
+    book.stands(book.owner(record)) and book.attached(book.owner(record)).get(id) == record
+  }
+}
+
+// For a company that has been merged into another, this is the value that it went in with.
+pub fn Book.value(self, company: CompanyId, field: Field) -> Text {
+  match find_source(@changes, company, field) {
+    :typed(value) => value
+    :entered(id) => @entered.get(id)?.get(field) else ""
+  }
+}
+
+pub fn Book.name(self, company: CompanyId) -> Text { @value(company, :name) }
+
+pub fn Book.details(self, company: CompanyId) -> Details {
+  Details.from(field => @value(company, field))
+}
 
 pub fn Book.add_company(edit self, details: Details) -> CompanyId {
   claim not (old @entered).has(result) and @entered.get(result) == details
@@ -32,8 +90,19 @@ pub fn Book.add_company(edit self, details: Details) -> CompanyId {
   id
 }
 
+pub fn Book.edit_field(edit self, company: CompanyId, field: Field, value: Str, now: Moment) {
+  claim identical(@records, old @records) and identical(@forwarding, old @forwarding)
+  claim if succeeds { @value(@survivor(company), field) == value }
+
+  home = @open(company) else fail Refusal.no_such_company
+  @changes.push(:edited(Edit { id: RecordId(@next_id), home, at: now, field, value }))
+  @next_id += 1
+}
+
+// A company that has records, or is part of a merge, has to stay.
 pub fn Book.can_remove_company(self, id: CompanyId) -> Bool {
   @records.all((_, record) => record.home != id)
+    and @forwarding.trails.all((merged, _) => merged != id and @survivor(merged) != id)
 }
 
 pub fn Book.remove_company(edit self, id: CompanyId) {
@@ -48,10 +117,10 @@ pub fn Book.add_record(edit self, company: CompanyId, content: Content, now: Mom
   claim every id, record in old @records { @records.get(id) == record }
   claim if succeeds { @records.get(result)?.content == content }
 
-  if not @entered.has(company) { fail Refusal.no_such_company }
+  home = @open(company) else fail Refusal.no_such_company
   id = RecordId(@next_id)
   @next_id += 1
-  @records[id] = Record { home: company, added: now, content }
+  @records[id] = Record { home, added: now, content }
   id
 }
 

@@ -1,4 +1,4 @@
-const now = Moment.epoch()
+import ./helpers { now }
 
 test "a record is added, rewritten and removed" {
   var book = Book()

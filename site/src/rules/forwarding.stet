@@ -1,5 +1,6 @@
 // Where each merged company has gone. A merge deletes nothing: the company that's absorbed stays in
 // the book and forwards to the one that's kept, so its links and its records follow by themselves.
+import json { Json }
 import ./details { CompanyId }
 
 // If Birch is merged into Acme, and later Acme into Cedar, then Birch's trail is [Acme, Cedar]. The
@@ -9,6 +10,8 @@ pub type Forwarding { pub readonly trails: Map<CompanyId, List<CompanyId>> = Map
   claim every _, trail in @trails {
     trail.size > 0 and every i in 0..trail.size { @trails.has(trail[i]) == (i < trail.size - 1) }
   }
+
+pub Forwarding is Json
 
 pub fn Forwarding.new() -> Forwarding { Forwarding {} }
 

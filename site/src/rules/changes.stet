@@ -1,0 +1,43 @@
+// A company's details are never overwritten. They're worked out from what was first entered and the
+// changes since, so taking a merge off the list takes its values away too, even from under later
+// edits and merges.
+import ./details { CompanyId, Field }
+import ./records { RecordId }
+
+pub data Edit { id: RecordId, home: CompanyId, at: Moment, field: Field, value: Text }
+
+// `taken` lists the fields in which the absorbed company's value survived.
+pub data Merge { kept: CompanyId, absorbed: CompanyId, at: Moment, taken: List<Field> }
+
+pub type Change = edited(Edit) | merged(Merge)
+
+// Where a field's value comes from: an edit, or what was first entered for some company.
+pub type Source = typed(Text) | entered(CompanyId)
+
+// The latest change to a company's field decides it.
+pub spec fn source_after(changes: [Change], company: CompanyId, field: Field) -> Source {
+  latest = changes.last() else return :entered(company)
+  earlier = changes[..changes.size - 1]
+  match latest {
+    :edited(it) if it.home == company and it.field == field => :typed(it.value)
+    :merged(it) if it.kept == company and it.taken.has(field) =>
+      source_after(earlier, it.absorbed, field)
+    else => source_after(earlier, company, field)
+  }
+}
+
+pub fn find_source(changes: [Change], company: CompanyId, field: Field) -> Source {
+  claim result == source_after(changes, company, field)
+
+  var from = company
+  for at, change in reverse changes {
+    invariant source_after(changes[..at], from, field) == source_after(changes, company, field)
+
+    match change {
+      :edited(it) => if it.home == from and it.field == field { return :typed(it.value) }
+      :merged(it) => if it.kept == from and it.taken.has(field) { from = it.absorbed }
+    }
+  }
+
+  :entered(from)
+}

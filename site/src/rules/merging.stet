@@ -1,0 +1,41 @@
+part of book
+
+// Merges `absorbed` into `kept`, which takes the other's values in the fields that are `taken`.
+pub fn Book.merge(edit self, kept: CompanyId, absorbed: CompanyId, taken: [Field], now: Moment) {
+  claim succeeds == (kept != absorbed and old @stands(kept) and old @stands(absorbed))
+  claim if fails { identical(self, old self) }
+
+  // No contact, deal or note is lost or altered.
+  claim identical(@records, old @records) and identical(@entered, old @entered)
+
+  // Whatever led to the absorbed company leads to the kept one, and nothing else moves.
+  claim if succeeds {
+    every id: CompanyId {
+      @survivor(id) == if old @survivor(id) == absorbed { kept } else { old @survivor(id) }
+    }
+  }
+
+  claim if succeeds { @open(kept) == kept and @open(absorbed) == kept }
+  claim if succeeds {
+    every id, record in old @records {
+      if old @owner(record) == kept or old @owner(record) == absorbed {
+        @attached(kept).get(id) == record
+      }
+    }
+  }
+
+  claim if succeeds {
+    every field: Field {
+      @value(kept, field) == (old self).value(if taken.has(field) { absorbed } else { kept }, field)
+    }
+  }
+
+  if kept == absorbed or not @stands(kept) or not @stands(absorbed) { fail Refusal.not_separate }
+  @forwarding.join(kept, absorbed)
+  @changes.push(:merged(Merge { kept, absorbed, at: now, taken }))
+}
+
+// The merges that haven't been split, oldest first.
+pub fn Book.merges(self) -> List<Merge> {
+  @changes.filter_map(change => if change is :merged(merge) { some(merge) } else { none })
+}
