@@ -3,16 +3,23 @@
 import json { Json }
 import ./changes { Change, Edit, Merge, find_source }
 import ./details { CompanyId, Details, Field }
+import ./filing { Filing, Side }
 import ./forwarding { Forwarding }
 import ./records { Content, RecordId }
 
 part merging
+part splitting
 
-// `home` is the company that the record was added to. A merge leaves that as it is.
-pub data Record { home: CompanyId, added: Moment, content: Content }
+pub data Record { filing: Filing, added: Moment, content: Content }
 
 // Why the book wouldn't make a change.
-pub type Refusal = no_such_company | no_such_record | not_empty | not_separate
+pub type Refusal =
+  | no_such_company
+  | no_such_record
+  | not_empty
+  | not_separate
+  | not_merged
+  | unanswered
 
 pub type Book {
   // Each company as it was first entered.
@@ -25,10 +32,11 @@ pub type Book {
   claim every id, _ in @entered { Int(id) < @next_id }
   claim every id, _ in @records { Int(id) < @next_id }
   // Every record and every link leads to a company that's in the book.
-  claim every _, record in @records { @entered.has(record.home) }
+  claim every _, record in @records { @entered.has(record.filing.home) }
   claim every id, _ in @forwarding.trails {
     @entered.has(id) and @entered.has(@forwarding.survivor(id))
   }
+  claim every _, record in @records { record.filing.fits(@forwarding) }
 
 pub Book is Json
 
@@ -54,7 +62,7 @@ pub fn Book.open(self, id: CompanyId) -> CompanyId? {
   if @entered.has(id) { @survivor(id) } else { none }
 }
 
-pub fn Book.owner(self, record: Record) -> CompanyId { @survivor(record.home) }
+pub fn Book.owner(self, record: Record) -> CompanyId { @survivor(record.filing.home) }
 
 pub fn Book.attached(self, company: CompanyId) -> Map<RecordId, Record> {
   @records.filter((_, record) => @owner(record) == company)
@@ -95,13 +103,23 @@ pub fn Book.edit_field(edit self, company: CompanyId, field: Field, value: Str, 
   claim if succeeds { @value(@survivor(company), field) == value }
 
   home = @open(company) else fail Refusal.no_such_company
-  @changes.push(:edited(Edit { id: RecordId(@next_id), home, at: now, field, value }))
+  filing = Filing.under(home, @forwarding)
+
+  // A correction takes the place of the edit that it corrects, so that a split asks only once.
+  @changes.retain(
+    change => not (change is :edited(it) and it.field == field and it.filing == filing)
+  )
+  @changes.push(:edited(Edit { id: RecordId(@next_id), filing, at: now, field, value }))
   @next_id += 1
+}
+
+pub fn Book.edits(self) -> List<Edit> {
+  @changes.filter_map(change => if change is :edited(it) { some(it) } else { none })
 }
 
 // A company that has records, or is part of a merge, has to stay.
 pub fn Book.can_remove_company(self, id: CompanyId) -> Bool {
-  @records.all((_, record) => record.home != id)
+  @records.all((_, record) => record.filing.home != id)
     and @forwarding.trails.all((merged, _) => merged != id and @survivor(merged) != id)
 }
 
@@ -115,12 +133,22 @@ pub fn Book.remove_company(edit self, id: CompanyId) {
 
 pub fn Book.add_record(edit self, company: CompanyId, content: Content, now: Moment) -> RecordId {
   claim every id, record in old @records { @records.get(id) == record }
-  claim if succeeds { @records.get(result)?.content == content }
+  claim if succeeds {
+    @records[result].content == content and @owner(@records[result]) == @survivor(company)
+  }
+
+  // A split of any merge that made this company will ask about the record.
+  claim if succeeds {
+    every id: CompanyId {
+      @records[result].filing.is_newer_than_merge(id)
+        == (@forwarding.is_merged(id) and @survivor(id) == @survivor(company))
+    }
+  }
 
   home = @open(company) else fail Refusal.no_such_company
   id = RecordId(@next_id)
   @next_id += 1
-  @records[id] = Record { home, added: now, content }
+  @records[id] = Record { filing: Filing.under(home, @forwarding), added: now, content }
   id
 }
 

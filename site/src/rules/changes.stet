@@ -2,9 +2,11 @@
 // changes since, so taking a merge off the list takes its values away too, even from under later
 // edits and merges.
 import ./details { CompanyId, Field }
+import ./filing { Filing }
 import ./records { RecordId }
 
-pub data Edit { id: RecordId, home: CompanyId, at: Moment, field: Field, value: Text }
+// An edit has an id like a record's, since a split asks about both in the same way.
+pub data Edit { id: RecordId, filing: Filing, at: Moment, field: Field, value: Text }
 
 // `taken` lists the fields in which the absorbed company's value survived.
 pub data Merge { kept: CompanyId, absorbed: CompanyId, at: Moment, taken: List<Field> }
@@ -19,7 +21,7 @@ pub spec fn source_after(changes: [Change], company: CompanyId, field: Field) ->
   latest = changes.last() else return :entered(company)
   earlier = changes[..changes.size - 1]
   match latest {
-    :edited(it) if it.home == company and it.field == field => :typed(it.value)
+    :edited(it) if it.filing.home == company and it.field == field => :typed(it.value)
     :merged(it) if it.kept == company and it.taken.has(field) =>
       source_after(earlier, it.absorbed, field)
     else => source_after(earlier, company, field)
@@ -34,7 +36,7 @@ pub fn find_source(changes: [Change], company: CompanyId, field: Field) -> Sourc
     invariant source_after(changes[..at], from, field) == source_after(changes, company, field)
 
     match change {
-      :edited(it) => if it.home == from and it.field == field { return :typed(it.value) }
+      :edited(it) => if it.filing.home == from and it.field == field { return :typed(it.value) }
       :merged(it) => if it.kept == from and it.taken.has(field) { from = it.absorbed }
     }
   }

@@ -26,6 +26,15 @@ pub fn Forwarding.survivor(self, id: CompanyId) -> CompanyId {
   trail[trail.size - 1]
 }
 
+// Returns every company that has ended up in `company`, which has to stand by itself.
+pub fn Forwarding.merged_into(self, company: CompanyId) -> List<CompanyId> {
+  claim every id: CompanyId {
+    result.has(id) == (@is_merged(id) and @survivor(id) == company)
+  }
+
+  @trails.keys().filter(id => @survivor(id) == company)
+}
+
 // Whether `id` is `company`, or was merged into it, directly or by way of others.
 pub fn Forwarding.is_within(self, id: CompanyId, company: CompanyId) -> Bool {
   id == company or (@trails.get(id) is some(trail) and trail.has(company))
@@ -67,6 +76,12 @@ pub fn Forwarding.cut(edit self, leaving: CompanyId) {
   claim every id: CompanyId { @is_merged(id) == (id != leaving and old @is_merged(id)) }
   claim every id: CompanyId {
     @survivor(id) == if old @is_within(id, leaving) { leaving } else { old @survivor(id) }
+  }
+
+  claim every id: CompanyId {
+    every company: CompanyId {
+      if @is_within(id, company) { old @is_within(id, company) }
+    }
   }
 
   var trails = Map<CompanyId, List<CompanyId>>()

@@ -1,0 +1,46 @@
+// Whose a record or an edit is, and who else might have a claim to it.
+import ./details { CompanyId }
+import ./forwarding { Forwarding }
+
+// `home` is the company that it was added to, and a merge leaves that as it is. `shared_with` has
+// the companies that were merged into `home` at the time. If one of those is split off, somebody
+// has to say which side gets it. No clock comes into this, so a wrong one can't confuse a split.
+pub data Filing { home: CompanyId, shared_with: List<CompanyId> = [] }
+
+// The two sides of a split.
+pub type Side = stays | leaves
+
+// The filing of something that's added to `home` now.
+pub fn Filing.under(home: CompanyId, forwarding: Forwarding) -> Filing {
+  claim result.home == home
+  claim every id: CompanyId {
+    result.is_newer_than_merge(id) == (forwarding.is_merged(id) and forwarding.survivor(id) == home)
+  }
+
+  claim if not forwarding.is_merged(home) { result.fits(forwarding) }
+
+  Filing { home, shared_with: forwarding.merged_into(home) }
+}
+
+pub fn Filing.is_newer_than_merge(self, absorbed: CompanyId) -> Bool { @shared_with.has(absorbed) }
+
+// It's only shared with companies that could be split off from its home.
+pub fn Filing.fits(self, forwarding: Forwarding) -> Bool {
+  @shared_with.all(id => forwarding.is_merged(id) and not forwarding.is_within(@home, id))
+}
+
+// The filing once `leaving` has been split off. `before` is the forwarding from before the split,
+// and `answer` only counts for something that's newer than the merge.
+pub fn Filing.after_split(self, leaving: CompanyId, answer: Side?, before: Forwarding) -> Filing {
+  claim if not @is_newer_than_merge(leaving) { result == self }
+  claim result.home
+    == if @is_newer_than_merge(leaving) and answer == :leaves { leaving } else { @home }
+  claim every id in result.shared_with { id != leaving and @shared_with.has(id) }
+
+  if not @is_newer_than_merge(leaving) { return self }
+  goes = answer == :leaves
+  Filing {
+    home: if goes { leaving } else { @home },
+    shared_with: @shared_with.filter(id => id != leaving and before.is_within(id, leaving) == goes),
+  }
+}

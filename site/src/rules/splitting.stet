@@ -1,0 +1,103 @@
+part of book
+
+// Who gets each record and edit that's newer than the merge.
+pub type Answers = Map<RecordId, Side>
+
+// Undoes the merge that absorbed `leaving`. Any other merges stay, whether earlier or later.
+pub fn Book.split(edit self, leaving: CompanyId, answers: Answers) {
+  spec before = old self
+  claim succeeds == (before.forwarding.is_merged(leaving) and before.is_answered(leaving, answers))
+  claim if fails { identical(self, before) }
+
+  // Nothing is lost, added or rewritten.
+  claim identical(@entered, before.entered)
+  claim every id: RecordId { @records.get(id)?.content == before.records.get(id)?.content }
+
+  // The company takes its links with it, and those of any that were merged into it.
+  claim if succeeds {
+    every id: CompanyId {
+      @survivor(id)
+        == if before.forwarding.is_within(id, leaving) { leaving } else { before.survivor(id) }
+    }
+  }
+
+  // An older record keeps its home, whatever the answers say. A newer one goes where it's told.
+  claim if succeeds {
+    every id, record in before.records {
+      if not record.filing.is_newer_than_merge(leaving) {
+        @records.get(id) == record
+      } else {
+        answers.has(id)
+          and @owner(@records[id])
+            == if answers[id] == :leaves { leaving } else { before.owner(record) }
+      }
+    }
+  }
+
+  if not @forwarding.is_merged(leaving) { fail Refusal.not_merged }
+  if not @is_answered(leaving, answers) { fail Refusal.unanswered }
+  @records = refile_records(@records, leaving, answers, @forwarding)
+  @changes = refile_changes(@changes, leaving, answers, @forwarding)
+  @forwarding.cut(leaving)
+}
+
+// The records that were added while `leaving` was part of their company.
+pub fn Book.newer_records(self, leaving: CompanyId) -> Map<RecordId, Record> {
+  @records.filter((_, record) => record.filing.is_newer_than_merge(leaving))
+}
+
+pub fn Book.newer_edits(self, leaving: CompanyId) -> List<Edit> {
+  @edits().filter(it => it.filing.is_newer_than_merge(leaving))
+}
+
+pub fn Book.is_answered(self, leaving: CompanyId, answers: Answers) -> Bool {
+  @records.all((id, record) => answers.has(id) or not record.filing.is_newer_than_merge(leaving))
+    and @newer_edits(leaving).all(it => answers.has(it.id))
+}
+
+fn refile_records(
+  records: Map<RecordId, Record>,
+  leaving: CompanyId,
+  answers: Answers,
+  before: Forwarding,
+) -> Map<RecordId, Record> {
+  claim every id: RecordId { result.has(id) == records.has(id) }
+  claim every id, record in result {
+    record == refile(records[id], leaving, answers.get(id), before)
+  }
+
+  var refiled = Map<RecordId, Record>()
+  for id, record in records {
+    invariant every done: RecordId {
+      refiled.has(done) == (records.has(done) and not _rest.has(done))
+    }
+
+    invariant every done, it in refiled {
+      it == refile(records[done], leaving, answers.get(done), before)
+    }
+
+    refiled[id] = refile(record, leaving, answers.get(id), before)
+  }
+
+  refiled
+}
+
+fn refile(record: Record, leaving: CompanyId, answer: Side?, before: Forwarding) -> Record {
+  Record { ..record, filing: record.filing.after_split(leaving, answer, before) }
+}
+
+// Drops the merge itself, which gives each side its own values back.
+fn refile_changes(
+  changes: [Change],
+  leaving: CompanyId,
+  answers: Answers,
+  before: Forwarding,
+) -> List<Change> {
+  changes.filter_map(change => match change {
+    :merged(it) => if it.absorbed == leaving { none } else { some(change) }
+    :edited(it) => some(Change.edited(Edit {
+      ..it,
+      filing: it.filing.after_split(leaving, answers.get(it.id), before),
+    }))
+  })
+}
