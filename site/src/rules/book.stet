@@ -7,6 +7,7 @@ import ./filing { Filing, Side }
 import ./forwarding { Forwarding }
 import ./records { Content, RecordId }
 
+part marking
 part merging
 part splitting
 
@@ -27,6 +28,7 @@ pub type Book {
   pub readonly records: Map<RecordId, Record> = Map(),
   pub readonly changes: List<Change> = [],
   pub readonly forwarding: Forwarding = Forwarding(),
+  pub readonly different: List<(CompanyId, CompanyId)> = [],
   next_id: Int = 1,
 }
   claim every id, _ in @entered { Int(id) < @next_id }

@@ -1,0 +1,41 @@
+part of book
+
+// Records that two companies aren't the same customer. Every entry that's been merged into either
+// is marked too, since a split could otherwise bring back the very names that the person compared.
+pub fn Book.mark_different(edit self, first: CompanyId, second: CompanyId) {
+  claim succeeds == (first != second and old @stands(first) and old @stands(second))
+  claim if succeeds { @different.has((first, second)) }
+  claim every pair in old @different { @different.has(pair) }
+  claim identical(self, Book { ..old self, different: @different })
+
+  if first == second or not @stands(first) or not @stands(second) { fail Refusal.not_separate }
+  pairs = @entries_of(first).flat_map(one => @entries_of(second).map(other => (one, other)))
+  @different += pairs.filter(pair => not @different.has(pair))
+}
+
+// A company, and then those that have been merged into it.
+pub fn Book.entries_of(self, company: CompanyId) -> List<CompanyId> {
+  [company] + @forwarding.merged_into(company)
+}
+
+// A mark follows its two companies into whatever they're merged with later.
+pub fn Book.are_different(self, first: CompanyId, second: CompanyId) -> Bool {
+  @different.any(((one, other)) => {
+    today = (@survivor(one), @survivor(other))
+    today == (first, second) or today == (second, first)
+  })
+}
+
+// The marked pairs as they stand today, each once.
+pub fn Book.different_pairs(self) -> List<(CompanyId, CompanyId)> {
+  var pairs = List<(CompanyId, CompanyId)>()
+  for (one, other) in @different {
+    first = @open(one) else continue
+    second = @open(other) else continue
+    if first != second and not pairs.has((first, second)) and not pairs.has((second, first)) {
+      pairs.push((first, second))
+    }
+  }
+
+  pairs
+}
