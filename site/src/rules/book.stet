@@ -44,6 +44,9 @@ pub Book is Json
 
 pub fn Book.new() -> Book { Book {} }
 
+// An id is never given out twice, even after its record has been deleted.
+pub spec fn Book.has_issued(self, id: RecordId) -> Bool { Int(id) < @next_id }
+
 pub fn Book.survivor(self, id: CompanyId) -> CompanyId { @forwarding.survivor(id) }
 
 // Whether a company is in the book, and hasn't been merged into another.

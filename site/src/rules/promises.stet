@@ -1,0 +1,118 @@
+// What the book promises over weeks of use. The claims in book.stet are each about one change, and
+// those here are about any number of changes in any order. The page doesn't run this file.
+import ./book { Answers, Book }
+import ./details { CompanyId, Details, Field }
+import ./records { Content, RecordId }
+
+// There's a case for each method that changes a Book.
+pub type Step =
+  | add_company(Details)
+  | edit_field(CompanyId, Field, Text, Moment)
+  | remove_company(CompanyId)
+  | add_record(CompanyId, Content, Moment)
+  | rewrite_record(RecordId, Content)
+  | remove_record(RecordId)
+  | mark_different(CompanyId, CompanyId)
+  | merge(CompanyId, CompanyId, List<Field>, Moment)
+  | split(CompanyId, Answers)
+
+fn take_step(edit book: Book, step: Step) {
+  match step {
+    :add_company(details) => _ = book.add_company(details)
+    :edit_field(id, field, value, at) => book.edit_field(id, field, value, at)
+    :remove_company(id) => book.remove_company(id)
+    :add_record(id, content, at) => _ = book.add_record(id, content, at)
+    :rewrite_record(id, content) => book.rewrite_record(id, content)
+    :remove_record(id) => book.remove_record(id)
+    :mark_different(first, second) => book.mark_different(first, second)
+    :merge(kept, absorbed, taken, at) => book.merge(kept, absorbed, taken, at)
+    :split(leaving, answers) => book.split(leaving, answers)
+  }
+}
+
+// Nothing but deleting a record takes it out of the book.
+pub fn records_are_kept(edit book: Book, steps: [Step], id: RecordId) {
+  require book.records.has(id) and every step in steps { step != :remove_record(id) }
+  claim book.records.has(id)
+
+  for step in steps { take_step(edit book, step) }
+}
+
+pub fn marks_are_kept(edit book: Book, first: CompanyId, second: CompanyId, steps: [Step]) {
+  claim if succeeds {
+    book.are_different(book.survivor(first), book.survivor(second))
+  }
+
+  book.mark_different(first, second)
+  for step in steps {
+    invariant book.different.has((first, second))
+
+    take_step(edit book, step)
+  }
+}
+
+// A record that's added to a company with no merges is with that company whenever it stands by
+// itself, however many merges and splits came in between, and whatever was answered.
+pub fn originals_come_home(
+  edit book: Book,
+  company: CompanyId,
+  content: Content,
+  now: Moment,
+  steps: [Step],
+) -> RecordId {
+  require book.stands(company) and book.forwarding.merged_into(company).is_empty()
+  claim if succeeds and book.records.get(result) is some(record) and book.stands(company) {
+    book.owner(record) == company
+  }
+
+  id = book.add_record(company, content, now)
+  for step in steps {
+    invariant book.has_issued(id)
+    invariant if book.records.get(id) is some(record) {
+      record.filing.home == company
+        and every other: CompanyId { not record.filing.is_newer_than_merge(other) }
+    }
+
+    take_step(edit book, step)
+  }
+
+  id
+}
+
+// After a merge, any further edits and merges, and then its split, each record from before the
+// merge is with the company that had it then, or with whatever that has been merged into since.
+pub fn a_split_undoes_its_merge(
+  edit book: Book,
+  kept: CompanyId,
+  absorbed: CompanyId,
+  taken: [Field],
+  now: Moment,
+  steps: [Step],
+  answers: Answers,
+  id: RecordId,
+) {
+  require book.records.has(id) and every step in steps { step is not :split(_, _) }
+  spec first_owner = (old book).owner((old book).records[id])
+  claim if succeeds { book.stands(absorbed) }
+  claim if succeeds and book.records.get(id) is some(record) {
+    book.owner(record) == book.survivor(first_owner)
+      and (book.owner(record) == absorbed) == (first_owner == absorbed)
+  }
+
+  spec filing = book.records[id].filing
+  prove book.forwarding.is_merged(absorbed) or not filing.is_newer_than_merge(absorbed)
+  book.merge(kept, absorbed, taken, now)
+  for step in steps {
+    invariant book.has_issued(id) and book.forwarding.is_merged(absorbed)
+    invariant if book.records.get(id) is some(record) { record.filing == filing }
+    invariant book.survivor(filing.home) == book.survivor(first_owner)
+    invariant book.forwarding.is_within(filing.home, absorbed) == (first_owner == absorbed)
+    invariant book.forwarding.is_within(first_owner, absorbed) == (first_owner == absorbed)
+
+    take_step(edit book, step)
+  }
+
+  book.split(absorbed, answers)
+  prove if book.records.get(id) is some(record) { record.filing == filing }
+  prove book.survivor(filing.home) == book.survivor(first_owner)
+}
