@@ -1,0 +1,72 @@
+// Whether two street addresses, or two web addresses, are the same place.
+import ./words { begins_with, plain_words }
+
+pub type Nearness = same_address | same_building
+
+pub type Address { street: Text, unit: Text, town: List<Text> }
+
+table abbreviated(word: Str) -> Str {
+  "avenue" or "av"    => "ave"
+  "boulevard"         => "blvd"
+  "court"             => "ct"
+  "drive"             => "dr"
+  "highway"           => "hwy"
+  "lane"              => "ln"
+  "parkway"           => "pkwy"
+  "place"             => "pl"
+  "road"              => "rd"
+  "square"            => "sq"
+  "street" or "saint" => "st"
+  "north"             => "n"
+  "south"             => "s"
+  "east"              => "e"
+  "west"              => "w"
+  "northeast"         => "ne"
+  "northwest"         => "nw"
+  "southeast"         => "se"
+  "southwest"         => "sw"
+  "first"             => "1st"
+  "second"            => "2nd"
+  "third"             => "3rd"
+  "fourth"            => "4th"
+  "fifth"             => "5th"
+  "suite" or "ste" or "apt" or "room" or "floor" or "fl" => "unit"
+  else                => word
+}
+
+fn short_words(text: Str) -> List<Text> { plain_words(text).map(word => "{abbreviated(word)}") }
+
+// Returns none if there's too little to go on, as with a blank or "n/a".
+pub fn Address.read(typed_street: Str, city: Str) -> Address? {
+  var words = short_words(typed_street.replace("#", " unit "))
+  unit = take_unit(edit words)
+  street = words.join(" ")
+  if words.size < 2 or street.size < 5 { return none }
+  Address { street, unit, town: short_words(city.cut(',').0) }
+}
+
+// The number follows its word in "Suite 4", and comes before it in "4th floor".
+fn take_unit(edit words: List<Text>) -> Text {
+  at = words.find_last_where(word => word == "unit") else return ""
+  unit = words.remove(if at + 1 < words.size { at + 1 } else { max(at - 1, 0) })
+  words.retain(word => word != "unit")
+  unit
+}
+
+// A unit or a town that's left out doesn't count against a match.
+pub fn Address.nearness(self, other: Address) -> Nearness? {
+  is_same_town = begins_with(@town, other.town) or begins_with(other.town, @town)
+  if @street != other.street or not is_same_town { return none }
+  is_same_unit = @unit == other.unit or @unit.is_empty() or other.unit.is_empty()
+  if is_same_unit { :same_address } else { :same_building }
+}
+
+// Addresses that are near have the same key.
+pub fn Address.key(self) -> Text { "street {@street}" }
+
+// The path is kept, since two pages on a social network aren't one company.
+pub fn plain_website(typed: Str) -> Text? {
+  var site = typed.trim().lower_ascii()
+  for prefix in ["https://", "http://", "www."] { site = site.strip_prefix(prefix) else continue }
+  if site.has('.') { site.strip_suffix("/") else site } else { none }
+}
