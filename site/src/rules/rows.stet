@@ -1,0 +1,127 @@
+// The book as the page's lists show it, with their counts and totals.
+import fields
+import time
+import ./book { Book }
+import ./details { CompanyId }
+import ./records { Dollars, RecordId, Stage }
+
+pub data CompanyRow {
+  key id: CompanyId,
+  name: Text,
+  // The other names that it has been entered under, so that a search for one still finds it.
+  aliases: Text,
+  city: Text,
+  phone: Text,
+  contacts: Int = 0,
+  pipeline: Dollars = 0,
+}
+
+pub data ContactRow {
+  key id: RecordId,
+  owner: CompanyId,
+  company: Text,
+  name: Text,
+  role: Text,
+  email: Text,
+  phone: Text,
+}
+
+pub data DealRow {
+  key id: RecordId,
+  owner: CompanyId,
+  company: Text,
+  title: Text,
+  amount: Dollars,
+  stage: Stage,
+  closes: time.Date?,
+}
+
+pub data NoteRow { key id: RecordId, added: Moment, text: Text }
+
+pub CompanyRow is fields.Fields
+pub ContactRow is fields.Fields
+pub DealRow is fields.Fields
+
+pub fn company_rows(book: Book) -> List<CompanyRow> {
+  var rows = Map.of(book.companies(), id => (id, empty_row(book, id)))
+  for _, record in book.records {
+    edit row = rows[book.owner(record)]
+    if record.content is :contact(_) { row.contacts += 1 }
+    if record.content is :deal(deal) and deal.stage.is_open { row.pipeline += deal.amount }
+  }
+
+  rows.values()
+}
+
+fn empty_row(book: Book, id: CompanyId) -> CompanyRow {
+  CompanyRow {
+    id,
+    name: book.name(id),
+    aliases: aliases(book, id).join(" · "),
+    city: book.value(id, :city),
+    phone: book.value(id, :phone),
+  }
+}
+
+pub fn aliases(book: Book, company: CompanyId) -> List<Text> {
+  entries = book.entries_of(company)
+  var names = List<Text>()
+  if entries.size == 1 { return names }
+  for entry in entries {
+    for name in [book.entered[entry].name, book.name(entry)] {
+      if name != book.name(company) and not names.has(name) { names.push(name) }
+    }
+  }
+
+  names
+}
+
+pub fn contact_rows(book: Book) -> List<ContactRow> {
+  book.records.filter_map((id, record) => {
+    :contact(it) = record.content else return none
+    owner = book.owner(record)
+    ContactRow {
+      id,
+      owner,
+      company: book.name(owner),
+      name: it.name,
+      role: it.role,
+      email: it.email,
+      phone: it.phone,
+    }
+  })
+}
+
+pub fn deal_rows(book: Book) -> List<DealRow> {
+  book.records.filter_map((id, record) => {
+    :deal(it) = record.content else return none
+    owner = book.owner(record)
+    DealRow {
+      id,
+      owner,
+      company: book.name(owner),
+      title: it.title,
+      amount: it.amount,
+      stage: it.stage,
+      closes: it.closes,
+    }
+  })
+}
+
+// Returns the newest first.
+pub fn note_rows(book: Book, company: CompanyId) -> List<NoteRow> {
+  notes: List<NoteRow> = book.attached(company).filter_map((id, record) => {
+    :note(text) = record.content else return none
+    NoteRow { id, added: record.added, text }
+  })
+
+  notes.sorted_by(note => note.added).reversed()
+}
+
+pub fn open_total(deals: [DealRow]) -> Dollars {
+  deals.filter(deal => deal.stage.is_open).sum(deal => deal.amount)
+}
+
+pub fn stage_total(deals: [DealRow], stage: Stage) -> Dollars {
+  deals.filter(deal => deal.stage == stage).sum(deal => deal.amount)
+}

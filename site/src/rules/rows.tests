@@ -1,0 +1,17 @@
+import ./helpers { now, two_companies }
+import ./records { Contact, Deal }
+
+test "a merged company's row adds up both sides, and keeps the name that lost" {
+  var (book, acme, birch) = two_companies()
+  _ = book.add_record(acme, :deal(Deal { title: "Open", amount: 100.50 }), now)
+  _ = book.add_record(birch, :deal(Deal { title: "Also open", amount: 20, stage: :proposal }), now)
+  _ = book.add_record(birch, :deal(Deal { title: "Won", amount: 3, stage: :won }), now)
+  _ = book.add_record(birch, :contact(Contact { name: "Bo" }), now)
+  book.merge(acme, birch, [:name], now)
+  expect company_rows(book).map(row => (row.name, row.aliases, row.contacts))
+    == [("Birch", "Acme", 1)]
+  expect company_rows(book)[0].pipeline == 120.50 and open_total(deal_rows(book)) == 120.50
+  expect stage_total(deal_rows(book), :won) == 3
+  expect contact_rows(book).map(row => row.owner) == [acme]
+  expect note_rows(book, acme).map(row => row.text) == ["Birch's", "Acme's"]
+}
