@@ -1,0 +1,101 @@
+// A company's contacts, deals and notes.
+import avatar { Avatar }
+import locale
+import widgets/relative_time { RelativeTime }
+import widgets/tabs
+import ../rules/details { CompanyId }
+import ../rules/records { RecordId }
+import ../rules/rows { ContactRow, DealRow, NoteRow, note_rows }
+import ../store
+import ./parts { StageBadge, dotted, money }
+
+type Tab = contacts | deals | notes
+
+// The tab stays as it is while someone goes from one company to the next.
+var tab = Tab.contacts
+
+pub view Attached(company: CompanyId) {
+  live contacts = store.contacts.filter(contact => contact.owner == company)
+  live deals = store.deals.filter(deal => deal.owner == company)
+  live notes = note_rows(store.book, company)
+
+  <section>
+    <tabs.Tabs
+      id="attached"
+      aria-label="Records"
+      items={Tab.all}
+      selected={@tab}
+      on.select={@tab = value}
+    >
+      view label(item) {
+        match item {
+          :contacts => "Contacts ({@contacts.size})"
+          :deals => "Deals ({@deals.size})"
+          :notes => "Notes ({@notes.size})"
+        }
+      }
+    </tabs.Tabs>
+    <tabs.Panel id="attached" class="attached">
+      match @tab {
+        :contacts => <Contacts contacts={@contacts}/>
+        :deals => <Deals deals={@deals}/>
+        :notes => <Notes notes={@notes}/>
+      }
+    </tabs.Panel>
+  </section>
+}
+
+view Contacts(contacts: [ContactRow]) {
+  if contacts.is_empty() { <p class="muted">"No contacts yet."</p> }
+  <ul class="list">
+    for contact in contacts {
+      <li>
+        <Avatar name={contact.name}/>
+        <div>
+          <a href="/contacts/{Int(contact.id)}">{contact.name}</a>
+          <small>{dotted([contact.role, contact.email, origin(contact.id)])}</small>
+        </div>
+      </li>
+    }
+  </ul>
+}
+
+view Deals(deals: [DealRow]) {
+  if deals.is_empty() { <p class="muted">"No deals yet."</p> }
+  <ul class="list">
+    for deal in deals {
+      <li>
+        <div>
+          <a href="/deals/{Int(deal.id)}">{deal.title}</a>
+          <small>
+            {dotted([deal.closes.map(day => locale.date(day)) else "", origin(deal.id)])}
+          </small>
+        </div>
+        <StageBadge stage={deal.stage}/>
+        <span class="number amount">{money(deal.amount)}</span>
+      </li>
+    }
+  </ul>
+}
+
+view Notes(notes: [NoteRow]) {
+  <ul class="list">
+    for note in notes {
+      <li>
+        <div>
+          <p class="note">{note.text}</p>
+          <small>
+            <RelativeTime at={note.added} is_past={true}/>
+            if not origin(note.id).is_empty() { " · {origin(note.id)}" }
+          </small>
+        </div>
+      </li>
+    }
+  </ul>
+}
+
+// Says which entry a record came from, if a merge brought it here.
+fn origin(id: RecordId) -> Text {
+  home = (store.book.records.get(id) else return "").filing.home
+  if store.book.stands(home) { "" } else { "from {store.book.name(home)}" }
+}

@@ -1,0 +1,49 @@
+// One company, in the detail pane.
+import avatar { Avatar }
+import icons { Icon }
+import ../rules/details { CompanyId, Field }
+import ../rules/rows { open_total, stage_total }
+import ../store
+import ./attached { Attached }
+import ./companies { Companies }
+import ./parts { FieldValue, Missing, dotted, money }
+
+view CompanyScreen(number: Int) at "/companies/{number}" in Companies {
+  linked = CompanyId(number)
+
+  if store.book.open(linked) is some(id) {
+    if id != linked {
+      <p class="alert forwarded" role="status">
+        <Icon name={icons.corner_down_right}/>
+        "This link was to {store.book.name(linked)}, which has been merged into this company."
+      </p>
+    }
+    <Company key={id} id={id}/>
+  } else {
+    <Missing noun="company"/>
+  }
+}
+
+view Company(id: CompanyId) {
+  live shown = store.book.details(id)
+  live deals = store.deals.filter(deal => deal.owner == id)
+
+  <title>"{@shown.name} · Customer Book"</title>
+  <header>
+    <Avatar name={@shown.name} class="square large"/>
+    <hgroup>
+      <h2>{@shown.name}</h2>
+      <p>{dotted([@shown.industry, @shown.city])}</p>
+    </hgroup>
+  </header>
+  <dl class="facts">
+    for field in Field.all if field != :name {
+      <div>
+        <dt>{field.label}</dt><dd><FieldValue field={field} value={@shown.get(field)}/></dd>
+      </div>
+    }
+    <div><dt>"Open deals"</dt><dd class="figure">{money(open_total(@deals))}</dd></div>
+    <div><dt>"Won"</dt><dd class="figure">{money(stage_total(@deals, :won))}</dd></div>
+  </dl>
+  <Attached company={id}/>
+}

@@ -1,0 +1,92 @@
+// Small pieces that several screens share.
+import icons { Icon }
+import locale
+import extra/panes { Pane, Panes }
+import ../rules/details { Field }
+import ../rules/records { Dollars, Stage }
+
+pub fn money(amount: Dollars) -> Text {
+  locale.money(amount, "USD", decimals: if amount.units % 100 == 0 { 0 } else { 2 })
+}
+
+// Joins the pieces of a subtitle, leaving out those that are blank.
+pub fn dotted(pieces: [Text]) -> Text { pieces.filter(piece => not piece.is_empty()).join(" · ") }
+
+const list_and_detail = [
+  Pane { label: "List", size: 480, least: 320 },
+  Pane { label: "Details", least: 400 },
+]
+
+const narrow_window = "(max-width: 1100px)"
+
+var is_narrow = Window.matches_media(narrow_window)
+
+task follow_width {
+  loop {
+    await Window.wait_for(["resize"])
+    @is_narrow = Window.matches_media(narrow_window)
+  }
+}
+
+// A list beside the item that's open. A narrow window has room for just one of them.
+pub view ListAndDetail(is_open: Bool, back: Href, list: view(), children: view()) {
+  <main class="browser">
+    if not @is_narrow {
+      <Panes panes={list_and_detail}>
+        view pane(index) {
+          if index == 0 {
+            <section class="list-pane">list()</section>
+          } else {
+            <article class="detail-pane">children()</article>
+          }
+        }
+      </Panes>
+    } else if is_open {
+      <article class="detail-pane">
+        <a class="back" href={back}><Icon name={icons.arrow_left}/>"Back to the list"</a>
+        children()
+      </article>
+    } else {
+      <section class="list-pane">list()</section>
+    }
+  </main>
+}
+
+pub view StageBadge(stage: Stage) {
+  <span class="badge stage stage-{stage.name}">{stage.label}</span>
+}
+
+pub view Blank() { <span class="muted">"—"</span> }
+
+pub view PhoneLink(number: Str) {
+  if number.is_empty() {
+    <Blank/>
+  } else if Href.tel(number) is some(href) {
+    <a href={href}>{number}</a>
+  } else {
+    {number}
+  }
+}
+
+pub view FieldValue(field: Field, value: Str) {
+  address = if value.contains("://") { "{value}" } else { "https://{value}" }
+
+  if value.is_empty() {
+    <Blank/>
+  } else if field == :phone {
+    <PhoneLink number={value}/>
+  } else if field == :website and value.has('.') and safe_href(address) is some(href) {
+    <a href={href} target="_blank" rel="noreferrer">{value}</a>
+  } else {
+    {value}
+  }
+}
+
+pub view Missing(noun: Str) {
+  <title>"Not found · Customer Book"</title>
+  <div class="empty">
+    <Icon name={icons.search_x}/>
+    <h2>"This {noun} isn’t in the book"</h2>
+    <p>"It may have been deleted, or the link may be to a book in another browser."</p>
+  </div>
+}
