@@ -46,6 +46,7 @@
 .large { width: 3.25rem; height: 3.25rem; font-size: 1.15rem }
 
 .facts { display: grid; grid-template-columns: repeat(auto-fill, minmax(max(9.5rem, 28%), 1fr)); gap: 1rem 1.25rem }
+.facts.roomy { grid-template-columns: repeat(auto-fill, minmax(16rem, 1fr)) }
 .facts dt { color: var(--muted-foreground); font-size: .8rem; font-weight: 400 }
 .facts dd { margin: 0 }
 .figure { font-size: 1.3rem; font-weight: 600; font-variant-numeric: tabular-nums }

@@ -4,22 +4,36 @@ import icons { Icon }
 import router
 import ./store
 import ./views/companies
+import ./views/contacts
+import ./views/deals
 
 pub view Frame(children: view()) {
-  live section = router.segments().first() else "companies"
-
   <div class="shell side">
     <header>
       <a class="brand" href="/"><Icon name={icons.book_user}/>"Customer Book"</a>
       <nav>
-        <a href="/" aria-current={if @section == "companies" { "page" }}>
+        <SectionLink section="companies" href="/">
           <Icon name={icons.building_2}/>"Companies"
-        </a>
+        </SectionLink>
+        <SectionLink section="contacts" href="/contacts">
+          <Icon name={icons.users}/>"Contacts"
+        </SectionLink>
+        <SectionLink section="deals" href="/deals">
+          <Icon name={icons.handshake}/>"Deals"
+        </SectionLink>
       </nav>
       <div class="row muted">"Saved in this browser"</div>
     </header>
     children()
   </div>
+}
+
+view SectionLink(section: Str, href: Href, children: view()) {
+  is_current = (router.segments().first() else "companies") == section
+
+  <a href={href} aria-current={if is_current { "page" }}>
+    children()
+  </a>
 }
 
 view NotFound(_error: CallError) at else in Frame {

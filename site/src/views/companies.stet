@@ -1,14 +1,13 @@
 // The list of companies, and what's beside it before one is opened.
 import avatar { Avatar }
-import router
 import extra/data_table
 import ../app { Frame }
 import ../rules/details { CompanyId }
-import ../rules/records { Stage }
-import ../rules/rows { CompanyRow, open_total, stage_total }
+import ../rules/rows { CompanyRow, open_total }
 import ../store
 import ./company
-import ./parts { Blank, ListAndDetail, dotted, money }
+import ./deals { Pipeline }
+import ./parts { Blank, ListAndDetail, dotted, money, opened_number }
 
 pub view Companies(children: view()) in Frame {
   live columns = [
@@ -24,9 +23,13 @@ pub view Companies(children: view()) in Frame {
     default_sort: "name",
     is_paged: false,
   )
-  live opened = opened_company()
+  live opened = if opened_number() is some(number) {
+    store.book.open(CompanyId(number))
+  } else {
+    none
+  }
 
-  <ListAndDetail is_open={not router.segments().is_empty()} back="/">
+  <ListAndDetail back="/">
     view list() {
       <header>
         <h1>"Companies " <small>"{store.companies.size}"</small></h1>
@@ -46,11 +49,6 @@ pub view Companies(children: view()) in Frame {
     }
     children()
   </ListAndDetail>
-}
-
-fn opened_company() -> CompanyId? {
-  number = try (try router.segments().get(1)).to_int()
-  store.book.open(CompanyId(number))
 }
 
 view NameCell(row: CompanyRow, is_open: Bool) {
@@ -81,22 +79,4 @@ view Overview() at "/" in Companies {
     <div><dt>"Open deals"</dt><dd>{money(open_total(store.deals))}</dd></div>
   </dl>
   <Pipeline/>
-}
-
-view Pipeline() {
-  live largest = Stage.all.map(stage => stage_total(store.deals, stage).units).max() else 0
-
-  <section>
-    <h3>"Deals by stage"</h3>
-    <dl class="pipeline">
-      for stage in Stage.all {
-        total = stage_total(store.deals, stage)
-        <div class="stage-{stage.name}">
-          <dt>{stage.label}</dt>
-          <dd class="track"><div style.width="{total.units * 100 / max(@largest, 1)}%"></div></dd>
-          <dd class="number">{money(total)}</dd>
-        </div>
-      }
-    </dl>
-  </section>
 }

@@ -1,9 +1,12 @@
 // Small pieces that several screens share.
+import avatar { Avatar }
 import icons { Icon }
 import locale
+import router
 import extra/panes { Pane, Panes }
-import ../rules/details { Field }
+import ../rules/details { CompanyId, Field }
 import ../rules/records { Dollars, Stage }
+import ../store
 
 pub fn money(amount: Dollars) -> Text {
   locale.money(amount, "USD", decimals: if amount.units % 100 == 0 { 0 } else { 2 })
@@ -28,8 +31,11 @@ task follow_width {
   }
 }
 
+// The number in an address such as /deals/12.
+pub fn opened_number() -> Int? { (try router.segments().get(1)).to_int() }
+
 // A list beside the item that's open. A narrow window has room for just one of them.
-pub view ListAndDetail(is_open: Bool, back: Href, list: view(), children: view()) {
+pub view ListAndDetail(back: Href, list: view(), children: view()) {
   <main class="browser">
     if not @is_narrow {
       <Panes panes={list_and_detail}>
@@ -41,7 +47,7 @@ pub view ListAndDetail(is_open: Bool, back: Href, list: view(), children: view()
           }
         }
       </Panes>
-    } else if is_open {
+    } else if opened_number() is not none {
       <article class="detail-pane">
         <a class="back" href={back}><Icon name={icons.arrow_left}/>"Back to the list"</a>
         children()
@@ -50,6 +56,18 @@ pub view ListAndDetail(is_open: Bool, back: Href, list: view(), children: view()
       <section class="list-pane">list()</section>
     }
   </main>
+}
+
+pub view CompanyLink(id: CompanyId) {
+  live shown = store.book.details(id)
+
+  <div class="named">
+    <Avatar name={@shown.name} class="square"/>
+    <div>
+      <a href="/companies/{Int(id)}">{@shown.name}</a>
+      <small>{dotted([@shown.industry, @shown.city])}</small>
+    </div>
+  </div>
 }
 
 pub view StageBadge(stage: Stage) {

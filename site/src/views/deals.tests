@@ -1,0 +1,14 @@
+import test_tabs { css, open_tab }
+
+with test_tabs
+
+test "deals are listed with the largest first, and one opens beside them" {
+  tab = open_tab("/deals")
+  expect tab.texts(css("h2")) == ["$185,600 in open deals"]
+  tab.type("Search deals", "okafor")
+  expect tab.texts(css(".row-link")) == ["Line 3 sensors", "Maintenance contract"]
+  expect tab.texts(css("td:not(:first-child)")) == ["Won", "$31,000", "Proposal", "$18,600"]
+  tab.click("Maintenance contract")
+  expect tab.texts(css(".figure")) == ["$18,600"]
+  expect tab.texts(css(".card a")) == ["Okafor Bros. Mfg Co"]
+}
