@@ -68,3 +68,9 @@
 .pipeline dd { margin: 0; text-align: end }
 .track, .track > div { height: .7rem; border-radius: 1rem; background: var(--muted) }
 .track > div { background: var(--stage) }
+
+/* Dialogs */
+
+dialog h2 { font-family: var(--font-heading); font-size: 1.4rem; overflow-wrap: anywhere }
+.fields { display: grid; grid-template-columns: repeat(2, minmax(0, 1fr)); gap: .9rem 1rem }
+.fields > :first-child { grid-column: 1 / -1 }

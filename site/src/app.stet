@@ -2,10 +2,12 @@
 import calls { CallError }
 import icons { Icon }
 import router
+import widgets/toasts
 import ./store
 import ./views/companies
 import ./views/contacts
 import ./views/deals
+import ./views/dialogs
 
 pub view Frame(children: view()) {
   <div class="shell side">
@@ -25,6 +27,8 @@ pub view Frame(children: view()) {
       <div class="row muted">"Saved in this browser"</div>
     </header>
     children()
+    <dialogs.OpenDialog/>
+    <toasts.ToastList/>
   </div>
 }
 

@@ -1,14 +1,63 @@
 // The book that this browser has saved, and everything that the page works out from it.
 import storage
+import widgets/toasts
+import ./matching/matches
+import ./matching/suggestions { entries_to_compare }
+import ./rules/book { Book, Refusal }
 import ./rules/rows
 import ./sample { sample_book }
 
 var opened_at = Clock.now()
 
 // The `unsent` area outlasts a crash of the browser.
-live saved = storage.slot("book", sample_book(@opened_at), area: :unsent)
+live saved =
+  storage.slot("book", sample_book(@opened_at), area: :unsent, on.outside_change: offer_undo.stop())
 
 pub live book = @saved.value
 pub live companies = rows.company_rows(@book)
 pub live contacts = rows.contact_rows(@book)
 pub live deals = rows.deal_rows(@book)
+
+// These are separate steps so that a change that leaves the entries alone doesn't redo the rest.
+live entries = entries_to_compare(@book)
+pub live profiles = matches.profiles_of(@entries)
+
+table explain(refusal: Refusal) -> Str {
+  :no_such_company => "That company is no longer in the book."
+  :no_such_record  => "That record is no longer in the book."
+  :not_empty       => "A company can only be deleted when it has no records and no merges."
+  :not_separate    => "One of those companies has since been merged or deleted."
+  :not_merged      => "That merge has already been split."
+  :unanswered      => "Something else has just been added. Choose who gets it."
+}
+
+// Saves a change, says that it's `done`, and offers to undo it. If the book refuses, as it may once
+// another tab has changed it, this says why and returns none.
+pub fn change<R: Owned>(
+  done: Str,
+  make_change: pure fn(edit Book) -> R fails Refusal,
+) -> ignorable R? {
+  (before, answer) = @saved.change(it => (copy it, make_change(edit it))) catch refusal {
+    toasts.show(explain(refusal), kind: :warning)
+    return none
+  }
+
+  offer_undo(done, before, @book)
+  some(answer)
+}
+
+// Only the latest change can be undone, since going back past another would erase that one too.
+action offer_undo(done: Text, before: Book, after: Book) {
+  restart if running
+
+  if not await toasts.show_with_button(done, "Undo") { return }
+  is_undone = @saved.change(it => {
+    if it != after { return false }
+    it = before
+    true
+  })
+
+  toasts.show(
+    if is_undone { "Undone." } else { "That can’t be undone, since the book has changed." }
+  )
+}

@@ -32,7 +32,7 @@ pub fn Match.confidence(self) -> Confidence {
 }
 
 // An entry, made ready to be compared many times.
-type Profile { id: CompanyId, name: Name, phone: Phone?, address: Address?, website: Text? }
+pub type Profile { id: CompanyId, name: Name, phone: Phone?, address: Address?, website: Text? }
 
 fn Profile.new(id: CompanyId, entry: Details) -> Profile {
   Profile {
@@ -42,6 +42,10 @@ fn Profile.new(id: CompanyId, entry: Details) -> Profile {
     address: Address.read(entry.street, entry.city),
     website: plain_website(entry.website),
   }
+}
+
+pub fn profiles_of(entries: [(CompanyId, Details)]) -> List<Profile> {
+  entries.map(((id, entry)) => Profile(id, entry))
 }
 
 fn Profile.keys(self) -> List<Text> {
@@ -80,8 +84,7 @@ fn compare(first: Profile, second: Profile) -> Match? {
 
 // Returns the strongest first. To stay quick in a large book, it only compares entries that share a
 // key.
-pub fn find_matches(entries: [(CompanyId, Details)]) -> List<Match> {
-  profiles = entries.map(((id, entry)) => Profile(id, entry))
+pub fn find_matches(profiles: [Profile]) -> List<Match> {
   var by_key = Map<Text, List<Int>>(), found = List<Match>()
   for at, profile in profiles {
     var candidates = Set<Int>()
@@ -96,4 +99,11 @@ pub fn find_matches(entries: [(CompanyId, Details)]) -> List<Match> {
 
   found.sort_by(it => (-it.weight(), Int(it.first), Int(it.second)))
   found
+}
+
+// The matches of a company that hasn't been added yet, strongest first. It's the `second` of each,
+// under an id that no company has.
+pub fn matches_for(draft: Details, profiles: [Profile]) -> List<Match> {
+  newcomer = Profile(CompanyId(0), draft)
+  profiles.filter_map(profile => compare(profile, newcomer)).sorted_by(it => -it.weight())
 }

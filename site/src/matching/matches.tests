@@ -1,5 +1,5 @@
 fn matches_in(entries: [Details]) -> List<Match> {
-  find_matches(List.filled_by(entries.size, at => (CompanyId(at), entries[at])))
+  find_matches(profiles_of(List.filled_by(entries.size, at => (CompanyId(at), entries[at]))))
 }
 
 test "a match gives every reason, and the strongest comes first" {

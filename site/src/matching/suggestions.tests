@@ -1,7 +1,8 @@
 import ../rules/helpers { now }
 
 fn suggested(book: Book) -> List<(CompanyId, CompanyId)> {
-  suggest(book, matches.find_matches(entries_to_compare(book))).map(it => (it.first, it.second))
+  found = matches.find_matches(matches.profiles_of(entries_to_compare(book)))
+  suggest(book, found).map(it => (it.first, it.second))
 }
 
 test "a marked pair isn't suggested, even when it grows more alike or one of it is merged" {

@@ -1,5 +1,6 @@
 // The list of companies, and what's beside it before one is opened.
 import avatar { Avatar }
+import icons { Icon }
 import extra/data_table
 import ../app { Frame }
 import ../rules/details { CompanyId }
@@ -7,6 +8,7 @@ import ../rules/rows { CompanyRow, open_total }
 import ../store
 import ./company
 import ./deals { Pipeline }
+import ./dialogs
 import ./parts { Blank, ListAndDetail, dotted, money, opened_number }
 
 pub view Companies(children: view()) in Frame {
@@ -33,6 +35,9 @@ pub view Companies(children: view()) in Frame {
     view list() {
       <header>
         <h1>"Companies " <small>"{store.companies.size}"</small></h1>
+        <button on.click={dialogs.open(:new_company)}>
+          <Icon name={icons.plus}/>"New company"
+        </button>
       </header>
       <data_table.Search table={@table} label="Search companies"/>
       <data_table.Table table={@table} label="Companies" cards={false} empty="No companies yet.">

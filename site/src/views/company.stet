@@ -1,11 +1,16 @@
 // One company, in the detail pane.
 import avatar { Avatar }
+import browser
 import icons { Icon }
+import router
+import widgets/menus
+import widgets/toasts
 import ../rules/details { CompanyId, Field }
 import ../rules/rows { open_total, stage_total }
 import ../store
 import ./attached { Attached }
 import ./companies { Companies }
+import ./dialogs
 import ./parts { FieldValue, Missing, dotted, money }
 
 view CompanyScreen(number: Int) at "/companies/{number}" in Companies {
@@ -35,6 +40,7 @@ view Company(id: CompanyId) {
       <h2>{@shown.name}</h2>
       <p>{dotted([@shown.industry, @shown.city])}</p>
     </hgroup>
+    <Actions id={id}/>
   </header>
   <dl class="facts">
     for field in Field.all if field != :name {
@@ -46,4 +52,27 @@ view Company(id: CompanyId) {
     <div><dt>"Won"</dt><dd class="figure">{money(stage_total(@deals, :won))}</dd></div>
   </dl>
   <Attached company={id}/>
+}
+
+view Actions(id: CompanyId) {
+  <div class="row">
+    <button on.click={dialogs.open(:edit_company(id))}><Icon name={icons.pencil}/>"Edit"</button>
+    <menus.Menu aria-label="More" class="icon">
+      view label() { <Icon name={icons.ellipsis}/> }
+      <menus.MenuItem on.click={copy_link(id)}>"Copy link"</menus.MenuItem>
+      <menus.MenuItem on.click={delete(id)}>"Delete company"</menus.MenuItem>
+    </menus.Menu>
+  </div>
+}
+
+action copy_link(id: CompanyId) {
+  skip if running
+
+  is_copied = await Clipboard.write("{window.origin}/companies/{Int(id)}")
+  toasts.show(if is_copied { "Link copied." } else { "This browser wouldn’t copy the link." })
+}
+
+fn delete(id: CompanyId) {
+  deleted = store.change("Deleted {store.book.name(id)}", book => book.remove_company(id))
+  if deleted is not none { router.push("/") }
 }

@@ -1,0 +1,64 @@
+// Adds a company, or edits one.
+import router
+import unicode
+import ../matching/matches { matches_for }
+import ../rules/details { CompanyId, Details, Field }
+import ../store
+import ./dialogs { FormDialog }
+
+pub view CompanyForm(id: CompanyId?) {
+  var original = if id is some(company) { store.book.details(company) } else { Details {} }
+  var typed: List<Text> = Field.all.map(field => "{@original.get(field)}")
+  live draft = Details.from(field => unicode.trim(@typed[Int(field)]))
+
+  <FormDialog
+    title={if id is none { "New company" } else { "Edit company" }}
+    submit="Save"
+    can_submit={not @draft.name.is_empty()}
+    on.submit={if id is some(company) { save(company, @original, @draft) } else { add(@draft) }}
+  >
+    <div class="fields">
+      for at, field in Field.all key field {
+        <label>
+          {field.label}
+          <input value={edit @typed[at]} autofocus={field == :name} autocomplete="off"/>
+        </label>
+      }
+    </div>
+    if id is none { <LookAlike draft={@draft}/> }
+  </FormDialog>
+}
+
+// Catches a duplicate before it's made.
+view LookAlike(draft: Details) {
+  live found = matches_for(draft, store.profiles)
+
+  best = @found.first() else return
+  company = store.book.survivor(best.first)
+
+  <p class="alert warning look-alike" role="status">
+    <span>
+      "This looks like "
+      <a href="/companies/{Int(company)}" on.click={dialogs.close()}>{store.book.name(company)}</a>
+      " ({best.reasons.map(reason => reason.label.lower_ascii()).join(", ")})."
+    </span>
+  </p>
+}
+
+fn add(draft: Details) {
+  id = store.change("Added {draft.name}", book => book.add_company(draft)) else return
+  dialogs.close()
+  router.push("/companies/{Int(id)}")
+}
+
+// Only the fields that were changed are saved, so that an edit in another tab isn't overwritten.
+fn save(id: CompanyId, original: Details, draft: Details) {
+  changed = Field.all.filter(field => draft.get(field) != original.get(field))
+  if changed.is_empty() { return dialogs.close() }
+  now = Clock.now()
+  saved = store.change("Saved {draft.name}", book => {
+    for field in changed { book.edit_field(id, field, draft.get(field), now) }
+  })
+
+  if saved is not none { dialogs.close() }
+}

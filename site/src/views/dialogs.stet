@@ -1,0 +1,42 @@
+// The one dialog that's open. It's drawn by the frame, so it outlasts the row that opened it.
+import widgets/dialog
+import ../rules/details { CompanyId }
+import ./company_form { CompanyForm }
+
+pub type Request = new_company | edit_company(CompanyId)
+
+var request: Request? = none
+
+pub fn open(take wanted: Request) { @request = wanted }
+
+pub fn close() { @request = none }
+
+pub view OpenDialog() {
+  wanted = @request else return
+
+  match wanted {
+    :new_company => <CompanyForm id={none}/>
+    :edit_company(id) => <CompanyForm id={id}/>
+  }
+}
+
+// A click outside doesn't close it, so a half-filled form isn't lost by accident.
+pub view FormDialog(
+  title: Str,
+  submit: Str,
+  can_submit: Bool,
+  on.submit,
+  children: view(),
+  is_wide: Bool = false,
+) {
+  <dialog.AlertDialog aria-label={title} class.wide-dialog={is_wide} on.close={close()}>
+    <form on.submit={if can_submit { on.submit() }}>
+      <h2>{title}</h2>
+      children()
+      <footer>
+        <button type="button" on.click={close()}>"Cancel"</button>
+        <button class="primary" disabled={not can_submit}>{submit}</button>
+      </footer>
+    </form>
+  </dialog.AlertDialog>
+}
