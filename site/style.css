@@ -53,6 +53,9 @@
 .attached { display: grid; gap: .75rem; padding-top: .75rem }
 .attached > button { justify-self: start }
 .amount { min-width: 4.5rem; text-align: end }
+.record-buttons { display: flex; flex: none; color: var(--muted-foreground) }
+.new-note { display: flex; flex-direction: row; align-items: start; gap: .5rem; max-width: none }
+.new-note textarea { flex: 1; min-width: 0; min-height: 2.25rem }
 .note { white-space: pre-wrap }
 
 /* Deals */
@@ -63,6 +66,7 @@
 .stage-won { --stage: light-dark(#14744a, #6fd3a0) }
 .stage-lost { --stage: light-dark(#ad4238, #f09a90) }
 .stage { color: var(--stage); background: color-mix(in srgb, var(--stage) 12%, transparent) }
+.stages { align-self: start }
 .pipeline { display: grid; grid-template-columns: auto 1fr auto; gap: .6rem 1rem }
 .pipeline > div { display: grid; grid-column: 1 / -1; grid-template-columns: subgrid; align-items: center }
 .pipeline dd { margin: 0; text-align: end }

@@ -2,7 +2,9 @@
 import calls { CallError }
 import icons { Icon }
 import router
+import widgets/dialog
 import widgets/toasts
+import widgets/tooltips
 import ./store
 import ./views/companies
 import ./views/contacts
@@ -28,7 +30,9 @@ pub view Frame(children: view()) {
     </header>
     children()
     <dialogs.OpenDialog/>
+    <dialog.ConfirmDialog/>
     <toasts.ToastList/>
+    <tooltips.Tooltips/>
   </div>
 }
 

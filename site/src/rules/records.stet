@@ -21,3 +21,19 @@ pub table Stage | label: Str  | is_open: Bool {
 pub data Contact { name: Text, role: Text = "", email: Text = "", phone: Text = "" }
 pub data Deal { title: Text, amount: Amount, stage: Stage = :lead, closes: time.Date? = none }
 pub type Content = contact(Contact) | deal(Deal) | note(Text)
+
+pub fn Content.noun(self) -> Str {
+  match self {
+    :contact(_) => "contact"
+    :deal(_) => "deal"
+    :note(_) => "note"
+  }
+}
+
+pub fn Content.title(self) -> Str {
+  match self {
+    :contact(contact) => contact.name
+    :deal(deal) => deal.title
+    :note(text) => text
+  }
+}

@@ -1,18 +1,25 @@
 // A company's contacts, deals and notes.
 import avatar { Avatar }
+import icons { Icon }
 import locale
+import unicode
 import widgets/relative_time { RelativeTime }
 import widgets/tabs
 import ../rules/details { CompanyId }
-import ../rules/records { RecordId }
+import ../rules/records { Contact, Content, Deal, RecordId }
 import ../rules/rows { ContactRow, DealRow, NoteRow, note_rows }
 import ../store
+import ./dialogs
 import ./parts { StageBadge, dotted, money }
+import ./record_forms { RecordButtons }
 
 type Tab = contacts | deals | notes
 
 // The tab stays as it is while someone goes from one company to the next.
 var tab = Tab.contacts
+
+// A half-written note waits here while its writer looks at something else.
+var drafts = Map<CompanyId, Text>()
 
 pub view Attached(company: CompanyId) {
   live contacts = store.contacts.filter(contact => contact.owner == company)
@@ -37,9 +44,18 @@ pub view Attached(company: CompanyId) {
     </tabs.Tabs>
     <tabs.Panel id="attached" class="attached">
       match @tab {
-        :contacts => <Contacts contacts={@contacts}/>
-        :deals => <Deals deals={@deals}/>
-        :notes => <Notes notes={@notes}/>
+        :contacts => {
+          <Contacts contacts={@contacts}/>
+          <AddButton company={company} blank={:contact(Contact { name: "" })}/>
+        }
+        :deals => {
+          <Deals deals={@deals}/>
+          <AddButton company={company} blank={:deal(Deal { title: "", amount: 0 })}/>
+        }
+        :notes => {
+          <NewNote company={company}/>
+          <Notes notes={@notes}/>
+        }
       }
     </tabs.Panel>
   </section>
@@ -55,6 +71,7 @@ view Contacts(contacts: [ContactRow]) {
           <a href="/contacts/{Int(contact.id)}">{contact.name}</a>
           <small>{dotted([contact.role, contact.email, origin(contact.id)])}</small>
         </div>
+        <RecordButtons id={contact.id}/>
       </li>
     }
   </ul>
@@ -73,6 +90,7 @@ view Deals(deals: [DealRow]) {
         </div>
         <StageBadge stage={deal.stage}/>
         <span class="number amount">{money(deal.amount)}</span>
+        <RecordButtons id={deal.id}/>
       </li>
     }
   </ul>
@@ -89,9 +107,36 @@ view Notes(notes: [NoteRow]) {
             if not origin(note.id).is_empty() { " · {origin(note.id)}" }
           </small>
         </div>
+        <RecordButtons id={note.id}/>
       </li>
     }
   </ul>
+}
+
+view AddButton(company: CompanyId, blank: Content) {
+  <button class="small" on.click={dialogs.open(:record(:add_to(company), blank))}>
+    <Icon name={icons.plus}/>"Add {blank.noun()}"
+  </button>
+}
+
+view NewNote(company: CompanyId) {
+  live typed: Text = @drafts.get(company) else ""
+  live text: Text = unicode.trim(@typed)
+
+  <form
+    class="new-note"
+    on.submit={
+      if record_forms.save(:add_to(company), :note(@text)) { @drafts.swap_remove(company) }
+    }
+  >
+    <textarea
+      aria-label="New note"
+      placeholder="Write a note…"
+      value={@typed}
+      on.input={@drafts[company] = value}
+    ></textarea>
+    <button disabled={@text.is_empty()}>"Add note"</button>
+  </form>
 }
 
 // Says which entry a record came from, if a merge brought it here.

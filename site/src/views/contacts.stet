@@ -1,11 +1,13 @@
 // The list of contacts, and one contact in the detail pane.
 import avatar { Avatar }
 import icons { Icon }
+import router
 import extra/data_table
 import ../app { Frame }
 import ../rules/rows { ContactRow }
 import ../store
 import ./parts { Blank, CompanyLink, ListAndDetail, Missing, PhoneLink, dotted, opened_number }
+import ./record_forms { RecordButtons }
 
 view Contacts(children: view()) in Frame {
   live columns = [
@@ -74,6 +76,7 @@ view Contact(contact: ContactRow) {
   <header>
     <Avatar name={contact.name} class="large"/>
     <hgroup><h2>{contact.name}</h2><p>{dotted([contact.role, contact.company])}</p></hgroup>
+    <RecordButtons id={contact.id} on.delete={router.replace("/contacts")}/>
   </header>
   <dl class="facts roomy">
     <div>

@@ -1,11 +1,13 @@
 // The list of deals, and one deal in the detail pane.
 import locale
+import router
 import extra/data_table { FilterOption }
 import ../app { Frame }
 import ../rules/records { Stage }
 import ../rules/rows { DealRow, open_total, stage_total }
 import ../store
 import ./parts { Blank, CompanyLink, ListAndDetail, Missing, StageBadge, money, opened_number }
+import ./record_forms { RecordButtons }
 
 view Deals(children: view()) in Frame {
   live stages = Stage.all.map(stage => FilterOption { value: stage.name, label: stage.label })
@@ -81,7 +83,13 @@ view Deal(deal: DealRow) {
   <title>"{deal.title} · Customer Book"</title>
   <header>
     <hgroup><h2>{deal.title}</h2><p>{deal.company}</p></hgroup>
+    <RecordButtons id={deal.id} on.delete={router.replace("/deals")}/>
   </header>
+  <div class="segmented stages" role="group" aria-label="Move to stage">
+    for stage in Stage.all {
+      <button aria-pressed={stage == deal.stage} on.click={move(deal, stage)}>{stage.label}</button>
+    }
+  </div>
   <dl class="facts">
     <div><dt>"Amount"</dt><dd class="figure">{money(deal.amount)}</dd></div>
     <div><dt>"Stage"</dt><dd><StageBadge stage={deal.stage}/></dd></div>
@@ -93,6 +101,13 @@ view Deal(deal: DealRow) {
     </div>
   </dl>
   <div class="card"><CompanyLink id={deal.owner}/></div>
+}
+
+fn move(row: DealRow, stage: Stage) {
+  if stage == row.stage { return }
+  moved = records.Deal { title: row.title, amount: row.amount, stage, closes: row.closes }
+  id = row.id
+  store.change("Moved to {stage.label}", book => book.rewrite_record(id, :deal(moved)))
 }
 
 pub view Pipeline() {

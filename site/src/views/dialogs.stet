@@ -1,9 +1,11 @@
 // The one dialog that's open. It's drawn by the frame, so it outlasts the row that opened it.
 import widgets/dialog
 import ../rules/details { CompanyId }
+import ../rules/records { Content }
 import ./company_form { CompanyForm }
+import ./record_forms { RecordForm, Target }
 
-pub type Request = new_company | edit_company(CompanyId)
+pub type Request = new_company | edit_company(CompanyId) | record(Target, Content)
 
 var request: Request? = none
 
@@ -17,6 +19,7 @@ pub view OpenDialog() {
   match wanted {
     :new_company => <CompanyForm id={none}/>
     :edit_company(id) => <CompanyForm id={id}/>
+    :record(target, content) => <RecordForm target={target} content={content}/>
   }
 }
 

@@ -1,0 +1,70 @@
+import test_tabs { css, open_tab, role }
+
+with test_tabs
+
+test "a contact is added, edited and deleted" {
+  tab = open_tab("/companies/1")
+  tab.click("Add contact")
+  expect tab.is_disabled("Save")
+  tab.type("Name", "Sam Oyelaran")
+  tab.click("Save")
+  tab.click("Edit Sam Oyelaran")
+  tab.type("Role", "Buyer")
+  tab.click("Save")
+  tab.click(role(:link, "Sam Oyelaran"))
+  expect tab.texts(css("hgroup p")) == ["Buyer · Kestrel Freight, Inc."]
+  tab.click("Delete Sam Oyelaran")
+  tab.click("Cancel")
+  expect tab.texts(css("h1")) == ["Contacts 16"]
+  tab.click("Delete Sam Oyelaran")
+  tab.click("Delete")
+  expect tab.texts(css("h1")) == ["Contacts 15"] and tab.address() == "/contacts"
+}
+
+test "a deal needs a sensible amount, and counts toward the total of its stage" {
+  tab = open_tab("/companies/1")
+  tab.click("Deals (2)")
+  tab.click("Add deal")
+  tab.type("Title", "Spares")
+  for wrong in ["", "-5", "lots"] {
+    tab.type("Amount in dollars", wrong)
+    tab.click("Save")
+    expect tab.is_visible("New deal")
+  }
+
+  tab.type("Amount in dollars", "250.50")
+  tab.type("Closing date", "2030-03-09")
+  tab.click("Save")
+  expect tab.texts(css(".figure")) == ["$48,250.50", "$9,500"]
+  tab.click("Spares")
+  tab.click(role(:button, "Won"))
+  expect tab.texts(css(".facts dd")) == ["$250.50", "Won", "Mar 9, 2030"]
+  tab.back()
+  expect tab.texts(css(".figure")) == ["$48,000", "$9,750.50"]
+}
+
+test "a half-written note stays with its own company" {
+  tab = open_tab("/companies/1")
+  tab.click("Notes (1)")
+  tab.type("New note", "Call on Monday")
+  tab.click(role(:link, "Juniper"))
+  expect tab.value("New note") == "" and tab.is_disabled("Add note")
+  tab.back()
+  tab.click("Add note")
+  expect tab.texts(css(".note"))[0] == "Call on Monday" and tab.is_visible("Notes (2)")
+  expect tab.value("New note") == ""
+  tab.click("Edit Call on Monday")
+  tab.type("Note", "Called")
+  tab.click("Save")
+  expect tab.texts(css(".note"))[0] == "Called"
+}
+
+test "saving a contact that another tab has deleted says so, and keeps the form" {
+  (one, other) = (open_tab("/companies/1"), open_tab("/companies/1"))
+  one.click("Edit Luis Ortega")
+  other.click("Delete Luis Ortega")
+  other.click("Delete")
+  one.click("Save")
+  expect one.is_visible("That record is no longer in the book.")
+  expect one.value("Name") == "Luis Ortega"
+}
