@@ -78,3 +78,35 @@
 dialog h2 { font-family: var(--font-heading); font-size: 1.4rem; overflow-wrap: anywhere }
 .fields { display: grid; grid-template-columns: repeat(2, minmax(0, 1fr)); gap: .9rem 1rem }
 .fields > :first-child { grid-column: 1 / -1 }
+.wide-dialog { width: min(52rem, 100vw - 1rem); max-width: none }
+.wide-dialog form { max-width: none; gap: .85rem; overflow-wrap: anywhere }
+.wide-dialog h2 + .muted { margin-top: -.6rem }
+
+/* Choosing between two companies, in a merge or a split */
+
+.picker { display: grid; grid-template-columns: 5.5rem repeat(2, minmax(0, 1fr)); gap: .4rem .6rem }
+.picker-row { display: grid; grid-column: 1 / -1; grid-template-columns: subgrid; align-items: center }
+.picker-row > .named { padding-bottom: .4rem }
+.choice, .agreed {
+  display: flex;
+  align-items: center;
+  align-self: stretch;
+  gap: .6rem;
+  padding: .5rem .75rem;
+  border: 1px solid var(--border);
+  border-radius: var(--radius);
+  font-weight: 400;
+}
+.choice { width: auto; color: var(--muted-foreground); cursor: pointer; transition: background .12s }
+.choice input { flex: none; margin: 0 }
+.choice:hover { background: var(--muted) }
+.choice:has(:checked) { border-color: var(--primary); background: var(--tint); color: var(--foreground) }
+.agreed { grid-column: span 2; border-style: dashed }
+.agreed small { margin-inline-start: auto; color: var(--muted-foreground) }
+.outcome { padding: .85rem 1rem; border-radius: var(--radius); background: var(--muted) }
+
+@media (max-width: 600px) {
+  .wide-dialog .picker { grid-template-columns: repeat(2, minmax(0, 1fr)) }
+  .picker-row > :first-child { grid-column: 1 / -1; margin: .3rem 0 .2rem }
+  .choice { padding-inline: .5rem; gap: .4rem }
+}

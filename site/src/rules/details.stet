@@ -49,6 +49,10 @@ pub fn Details.get(self, field: Field) -> Str {
   }
 }
 
+pub fn Details.gaps_filled_by(self, other: Details) -> List<Field> {
+  Field.all.filter(field => @get(field).is_empty() and not other.get(field).is_empty())
+}
+
 test "each field reads back what it was built from" (field: Field) {
   expect Details.from(it => it.label).get(field) == field.label
 }

@@ -1,7 +1,7 @@
 // The book as the page's lists show it, with their counts and totals.
 import fields
 import time
-import ./book { Book }
+import ./book { Book, Record }
 import ./details { CompanyId }
 import ./records { Dollars, RecordId, Stage }
 
@@ -124,4 +124,16 @@ pub fn open_total(deals: [DealRow]) -> Dollars {
 
 pub fn stage_total(deals: [DealRow], stage: Stage) -> Dollars {
   deals.filter(deal => deal.stage == stage).sum(deal => deal.amount)
+}
+
+// Returns a phrase such as "2 contacts, 1 deal and 3 notes".
+pub fn describe_records(records: [Record]) -> Text {
+  var pieces = List<Text>()
+  for noun in ["contact", "deal", "note"] {
+    count = records.count(record => record.content.noun() == noun)
+    if count > 0 { pieces.push(count.with_noun(noun, "{noun}s")) }
+  }
+
+  last = pieces.pop() else return "no records"
+  if pieces.is_empty() { last } else { "{pieces.join(", ")} and {last}" }
 }

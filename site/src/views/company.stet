@@ -59,6 +59,7 @@ view Actions(id: CompanyId) {
     <button on.click={dialogs.open(:edit_company(id))}><Icon name={icons.pencil}/>"Edit"</button>
     <menus.Menu aria-label="More" class="icon">
       view label() { <Icon name={icons.ellipsis}/> }
+      <menus.MenuItem on.click={dialogs.open(:find_partner(id))}>"Merge with…"</menus.MenuItem>
       <menus.MenuItem on.click={copy_link(id)}>"Copy link"</menus.MenuItem>
       <menus.MenuItem on.click={delete(id)}>"Delete company"</menus.MenuItem>
     </menus.Menu>

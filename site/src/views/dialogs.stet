@@ -3,9 +3,15 @@ import widgets/dialog
 import ../rules/details { CompanyId }
 import ../rules/records { Content }
 import ./company_form { CompanyForm }
+import ./merge_dialog { MergeDialog, PartnerPicker }
 import ./record_forms { RecordForm, Target }
 
-pub type Request = new_company | edit_company(CompanyId) | record(Target, Content)
+pub type Request =
+  | new_company
+  | edit_company(CompanyId)
+  | record(Target, Content)
+  | find_partner(CompanyId)
+  | merge(kept: CompanyId, absorbed: CompanyId)
 
 var request: Request? = none
 
@@ -20,6 +26,8 @@ pub view OpenDialog() {
     :new_company => <CompanyForm id={none}/>
     :edit_company(id) => <CompanyForm id={id}/>
     :record(target, content) => <RecordForm target={target} content={content}/>
+    :find_partner(id) => <PartnerPicker id={id}/>
+    :merge(kept, absorbed) => <MergeDialog kept={kept} absorbed={absorbed}/>
   }
 }
 
