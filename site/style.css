@@ -110,3 +110,25 @@ dialog h2 { font-family: var(--font-heading); font-size: 1.4rem; overflow-wrap: 
   .picker-row > :first-child { grid-column: 1 / -1; margin: .3rem 0 .2rem }
   .choice { padding-inline: .5rem; gap: .4rem }
 }
+
+/* Duplicates */
+
+mark { padding: .05em .3em; margin-inline: -.3em; border-radius: .25em; background: var(--highlight); color: inherit; box-decoration-break: clone }
+.count { margin-inline-start: auto }
+.flag { font-size: .68rem }
+.pair { display: grid; gap: .85rem }
+.sides { display: grid; grid-template-columns: repeat(auto-fit, minmax(min(17rem, 100%), 1fr)); gap: .75rem }
+.side-card { display: grid; align-content: start; gap: .75rem; padding: .9rem 1rem; border-radius: var(--radius); background: var(--muted) }
+.side-card dl { display: grid; grid-template-columns: auto minmax(0, 1fr); gap: .25rem 1rem; overflow-wrap: anywhere }
+.side-card dt { color: var(--muted-foreground); font: inherit }
+.side-card dd { margin: 0 }
+.reasons { display: grid; gap: .35rem; padding: 0 .3em; list-style: none }
+.reasons mark { margin-inline-end: .3em; font-weight: 600 }
+.notices { display: grid; gap: .5rem }
+.notices:not(:has(.notice)) { display: none }
+.notice { flex-wrap: wrap; padding: .6rem .9rem; border-radius: var(--radius); background: var(--tint) }
+.notice > div { flex: 1 1 13rem }
+.notice > .row { flex: none; gap: .25rem }
+.suspect, .top-duplicates { background: color-mix(in srgb, var(--highlight) 45%, var(--background)) }
+.top-duplicates { padding: 1rem 1.25rem .4rem; border-radius: var(--radius) }
+.top-duplicates h3 { margin: 0 }

@@ -10,6 +10,7 @@ import ./views/companies
 import ./views/contacts
 import ./views/deals
 import ./views/dialogs
+import ./views/duplicates
 
 pub view Frame(children: view()) {
   <div class="shell side">
@@ -24,6 +25,12 @@ pub view Frame(children: view()) {
         </SectionLink>
         <SectionLink section="deals" href="/deals">
           <Icon name={icons.handshake}/>"Deals"
+        </SectionLink>
+        <SectionLink section="duplicates" href="/duplicates">
+          <Icon name={icons.equal_approximately}/>"Duplicates"
+          if not store.suggestions.is_empty() {
+            <span class="badge warning count">"{store.suggestions.size}"</span>
+          }
         </SectionLink>
       </nav>
       <div class="row muted">"Saved in this browser"</div>

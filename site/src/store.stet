@@ -2,7 +2,7 @@
 import storage
 import widgets/toasts
 import ./matching/matches
-import ./matching/suggestions { entries_to_compare }
+import ./matching/suggestions { entries_to_compare, suggest }
 import ./rules/book { Book, Refusal }
 import ./rules/rows
 import ./sample { sample_book }
@@ -21,6 +21,9 @@ pub live deals = rows.deal_rows(@book)
 // These are separate steps so that a change that leaves the entries alone doesn't redo the rest.
 live entries = entries_to_compare(@book)
 pub live profiles = matches.profiles_of(@entries)
+live found = matches.find_matches(@profiles)
+pub live suggestions = suggest(@book, @found)
+pub live suspects = Set.of(@suggestions.flat_map(pair => [pair.first, pair.second]))
 
 table explain(refusal: Refusal) -> Str {
   :no_such_company => "That company is no longer in the book."

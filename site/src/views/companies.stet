@@ -9,6 +9,7 @@ import ../store
 import ./company
 import ./deals { Pipeline }
 import ./dialogs
+import ./duplicates { TopDuplicates }
 import ./parts { Blank, ListAndDetail, dotted, money, opened_number }
 
 pub view Companies(children: view()) in Frame {
@@ -63,6 +64,7 @@ view NameCell(row: CompanyRow, is_open: Bool) {
       <a class="row-link" href="/companies/{Int(row.id)}" aria-current={if is_open { "page" }}>
         {row.name}
       </a>
+      if store.suspects.has(row.id) { " " <span class="badge warning flag">"Duplicate?"</span> }
       <small>{dotted([row.city, row.contacts.with_noun("contact", "contacts")])}</small>
     </div>
   </div>
@@ -83,5 +85,6 @@ view Overview() at "/" in Companies {
     <div><dt>"Contacts"</dt><dd>"{store.contacts.size}"</dd></div>
     <div><dt>"Open deals"</dt><dd>{money(open_total(store.deals))}</dd></div>
   </dl>
+  <TopDuplicates/>
   <Pipeline/>
 }

@@ -11,6 +11,7 @@ import ../store
 import ./attached { Attached }
 import ./companies { Companies }
 import ./dialogs
+import ./duplicates { DuplicateNotices }
 import ./parts { FieldValue, Missing, dotted, money }
 
 view CompanyScreen(number: Int) at "/companies/{number}" in Companies {
@@ -42,6 +43,9 @@ view Company(id: CompanyId) {
     </hgroup>
     <Actions id={id}/>
   </header>
+  <div class="notices">
+    <DuplicateNotices company={id}/>
+  </div>
   <dl class="facts">
     for field in Field.all if field != :name {
       <div>

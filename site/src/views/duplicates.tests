@@ -1,0 +1,57 @@
+import test_tabs { css, open_tab }
+
+with test_tabs
+
+test "the sample's duplicates are listed with their reasons, strongest first" {
+  tab = open_tab("/duplicates")
+  expect tab.texts(css(".pair .named a")) == [
+    "Kestrel Freight, Inc.",
+    "Kestral Freight",
+    "Hale & Marsh LLP",
+    "Marsh and Hale",
+    "Okafor Brothers Manufacturing",
+    "Okafor Bros. Mfg Co",
+    "Kestrel Freight, Inc.",
+    "Kestrel",
+    "Juniper Dental Group",
+    "Juniper",
+  ]
+  expect tab.texts(css(".confidence"))
+    == ["Strong match", "Strong match", "Strong match", "Likely match", "Possible match"]
+  expect tab.texts(css(".pair:first-child .reasons mark"))
+    == ["Similar spelling", "Same phone", "Same address"]
+  expect tab.texts(css(".pair:nth-child(3) dd mark")) == ["88 Foundry Road", "88 Foundry Rd"]
+  expect tab.texts(css("nav .count")) == ["5"]
+}
+
+test "a double click marks just one pair, which stays away after a reload" {
+  tab = open_tab("/duplicates")
+  for _ in 0..2 { tab.click(css(".pair:first-child button.ghost")) }
+  tab.reload()
+  expect tab.count(css(".pair")) == 4
+  expect tab.texts(css(".marked li")) == ["Kestrel Freight, Inc. isn’t Kestral Freight"]
+}
+
+test "the list can be worked through to its end" {
+  tab = open_tab("/duplicates")
+  tab.click(css(".pair:last-child button.ghost"))
+  for _ in 0..4 {
+    tab.click(css(".pair:first-child button", text: "Merge…"))
+    tab.click("Merge companies")
+  }
+
+  expect tab.is_visible("Nothing to review") and tab.count(css("nav .count")) == 0
+}
+
+test "the first screen and a company's own page point out duplicates" {
+  tab = open_tab("/")
+  expect tab.texts(css(".top-duplicates h3")) == ["5 possible duplicates"]
+  expect tab.count(css(".flag")) == 9
+  tab.click("Kestral Freight")
+  expect tab.texts(css(".suspect small")) == ["Similar spelling · Same phone · Same address"]
+  tab.click("Merge with Kestrel Freight, Inc.")
+  tab.click("Merge companies")
+  expect tab.address() == "/companies/1"
+  tab.click("Different from Kestrel")
+  expect tab.count(css(".suspect")) == 0 and tab.count(css(".flag")) == 6
+}
