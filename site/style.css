@@ -85,6 +85,8 @@ dialog h2 { font-family: var(--font-heading); font-size: 1.4rem; overflow-wrap: 
 /* Choosing between two companies, in a merge or a split */
 
 .picker { display: grid; grid-template-columns: 5.5rem repeat(2, minmax(0, 1fr)); gap: .4rem .6rem }
+.questions { grid-template-columns: minmax(0, 1.7fr) repeat(2, minmax(0, 1fr)) }
+.gets { font-weight: 600 }
 .picker-row { display: grid; grid-column: 1 / -1; grid-template-columns: subgrid; align-items: center }
 .picker-row > .named { padding-bottom: .4rem }
 .choice, .agreed {

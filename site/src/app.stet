@@ -11,6 +11,7 @@ import ./views/contacts
 import ./views/deals
 import ./views/dialogs
 import ./views/duplicates
+import ./views/merges
 
 pub view Frame(children: view()) {
   <div class="shell side">
@@ -31,6 +32,9 @@ pub view Frame(children: view()) {
           if not store.suggestions.is_empty() {
             <span class="badge warning count">"{store.suggestions.size}"</span>
           }
+        </SectionLink>
+        <SectionLink section="merges" href="/merges">
+          <Icon name={icons.merge}/>"Merges"
         </SectionLink>
       </nav>
       <div class="row muted">"Saved in this browser"</div>

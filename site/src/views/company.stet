@@ -12,6 +12,7 @@ import ./attached { Attached }
 import ./companies { Companies }
 import ./dialogs
 import ./duplicates { DuplicateNotices }
+import ./merges { MergeNotices }
 import ./parts { FieldValue, Missing, dotted, money }
 
 view CompanyScreen(number: Int) at "/companies/{number}" in Companies {
@@ -45,6 +46,7 @@ view Company(id: CompanyId) {
   </header>
   <div class="notices">
     <DuplicateNotices company={id}/>
+    <MergeNotices company={id}/>
   </div>
   <dl class="facts">
     for field in Field.all if field != :name {

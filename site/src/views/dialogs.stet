@@ -5,6 +5,7 @@ import ../rules/records { Content }
 import ./company_form { CompanyForm }
 import ./merge_dialog { MergeDialog, PartnerPicker }
 import ./record_forms { RecordForm, Target }
+import ./split_dialog { SplitDialog }
 
 pub type Request =
   | new_company
@@ -12,6 +13,7 @@ pub type Request =
   | record(Target, Content)
   | find_partner(CompanyId)
   | merge(kept: CompanyId, absorbed: CompanyId)
+  | split(leaving: CompanyId)
 
 var request: Request? = none
 
@@ -28,6 +30,7 @@ pub view OpenDialog() {
     :record(target, content) => <RecordForm target={target} content={content}/>
     :find_partner(id) => <PartnerPicker id={id}/>
     :merge(kept, absorbed) => <MergeDialog kept={kept} absorbed={absorbed}/>
+    :split(leaving) => <SplitDialog leaving={leaving}/>
   }
 }
 

@@ -1,0 +1,154 @@
+// Separates a company from the one that it was merged into, and asks who gets the newer records.
+import avatar { Avatar }
+import widgets/relative_time { RelativeTime }
+import ../rules/book { Answers }
+import ../rules/details { CompanyId, Field }
+import ../rules/filing { Side }
+import ../rules/split_plan { Preview, Question, Subject, preview, questions_for }
+import ../store
+import ./dialogs { FormDialog }
+import ./parts { dotted, money }
+
+pub view SplitDialog(leaving: CompanyId) {
+  var answers: Answers = Map()
+  var marks_different = true
+  live questions = questions_for(store.book, leaving)
+  live unanswered = @questions.count(question => not @answers.has(question.id))
+  live is_merged = store.book.forwarding.is_merged(leaving)
+  live names = side_names(leaving)
+
+  <FormDialog
+    title="Split a merge"
+    submit="Split companies"
+    can_submit={@is_merged and @unanswered == 0}
+    is_wide={true}
+    on.submit={split(leaving, @answers, @marks_different)}
+  >
+    if not @is_merged {
+      <p class="alert warning">"These companies are no longer merged."</p>
+    } else {
+      <p class="muted">"Each company gets back its own details and its original records."</p>
+      <div class="sides">
+        for side in Side.all {
+          if preview(store.book, leaving, @answers, side) is some(outcome) {
+            <SideCard outcome={outcome}/>
+          }
+        }
+      </div>
+      if @questions.is_empty() {
+        <p>"Nothing has been added since the merge, so there’s nothing to decide."</p>
+      } else {
+        <h3>
+          "Who gets what’s new since the merge? "
+          if @unanswered > 0 { <span class="badge warning">"{@unanswered} to decide"</span> }
+        </h3>
+        <div class="picker questions">
+          for question in @questions {
+            <Prompt
+              question={question}
+              names={@names}
+              answer={@answers.get(question.id)}
+              on.answer={@answers[question.id] = value}
+            />
+          }
+          if @questions.size > 1 {
+            <AllToOne
+              names={@names}
+              on.answer={@answers = Map.of(@questions, it => (it.id, value))}
+            />
+          }
+        </div>
+      }
+      <label>
+        <input type="checkbox" checked={edit @marks_different}/>
+        "Never suggest these two as duplicates again"
+      </label>
+    }
+  </FormDialog>
+}
+
+// What to call each side. The names stay put while the answers change, and always differ.
+fn side_names(leaving: CompanyId) -> List<Text> {
+  staying = preview(store.book, leaving, Map(), :stays)?.details.name else ""
+  left = store.book.name(leaving)
+  if staying == left { ["{staying} (first)", "{left} (second)"] } else { [staying, left] }
+}
+
+const listed_fields: List<Field> = [:phone, :street, :website, :salesperson]
+
+view SideCard(outcome: Preview) {
+  shown = outcome.details
+
+  <div class="side-card">
+    <div class="named">
+      <Avatar name={shown.name} class="square"/>
+      <div><strong>{shown.name}</strong><small>{dotted([shown.industry, shown.city])}</small></div>
+    </div>
+    <dl>
+      for field in listed_fields if not shown.get(field).is_empty() {
+        <dt>{field.label}</dt>
+        <dd>{shown.get(field)}</dd>
+      }
+      <dt>"Gets"</dt>
+      <dd class="gets">{outcome.records}</dd>
+    </dl>
+  </div>
+}
+
+view Prompt(question: Question, names: [Text], answer: Side?, on.answer: Side) {
+  (title, kind) = describe(question.subject)
+
+  <div class="picker-row" role="group" aria-label={title}>
+    <div class="named">
+      <div>{title}<small>"{kind} · "<RelativeTime at={question.at} is_past={true}/></small></div>
+    </div>
+    for at, side in Side.all key side {
+      <label class="choice">
+        <input
+          type="radio"
+          name="owner-{Int(question.id)}"
+          checked={answer == side}
+          on.change={on.answer(side)}
+        />
+        <span>{names[at]}</span>
+      </label>
+    }
+  </div>
+}
+
+view AllToOne(names: [Text], on.answer: Side) {
+  <div class="picker-row">
+    <span></span>
+    for at, side in Side.all key side {
+      <button
+        type="button"
+        class="ghost small"
+        aria-label="Give all to {names[at]}"
+        on.click={on.answer(side)}
+      >
+        "Give all"
+      </button>
+    }
+  </div>
+}
+
+// Returns a title, and a word or two about what kind of thing it is.
+fn describe(subject: Subject) -> (Text, Text) {
+  match subject {
+    :record(:contact(contact)) => (contact.name, dotted(["Contact", contact.role]))
+    :record(:deal(deal)) => (deal.title, "Deal · {money(deal.amount)}")
+    :record(:note(text)) => (text, "Note")
+    :edited(it) if it.value.is_empty() => ("{it.field.label} cleared", "Edit")
+    :edited(it) => ("{it.field.label}: {it.value}", "Edit")
+  }
+}
+
+fn split(leaving: CompanyId, answers: Answers, marks_different: Bool) {
+  done = store.change("Split off {store.book.name(leaving)}", book => {
+    staying = book.survivor(leaving)
+    book.split(leaving, answers)
+    if marks_different { book.mark_different(staying, leaving) }
+  })
+
+  if done is not none { dialogs.close() }
+}

@@ -1,0 +1,78 @@
+import test_tabs { BrowserTab, css, open_tab, role, wait }
+
+with test_tabs
+
+fn begin_split() -> BrowserTab {
+  tab = open_tab("/merges")
+  tab.click("Split off Harbour Light Hotel")
+  tab
+}
+
+fn answer(tab: BrowserTab, question: Int, name: Str) {
+  tab.click(css(".questions > :nth-child({question}) .choice", text: name))
+}
+
+test "a split asks about each newer record, and returns the originals by itself" {
+  tab = begin_split()
+  expect tab.texts(css("td"))[..4]
+    == ["Harbour Light Hotel", "Harbor Light Hotel", "1 month ago", "4"]
+  expect tab.texts(css(".gets")) == ["1 contact, 1 deal and 1 note", "1 contact and 1 deal"]
+  answer(tab, 1, "Harbour Light Hotel")
+  answer(tab, 2, "Harbor Light Hotel")
+  answer(tab, 3, "Harbour Light Hotel")
+  expect tab.is_visible("1 to decide") and tab.is_disabled("Split companies")
+  answer(tab, 4, "Harbor Light Hotel")
+  expect tab.texts(css(".gets")) == ["1 contact, 2 deals and 2 notes", "2 contacts and 1 deal"]
+  tab.click("Split companies")
+  expect tab.is_visible("No companies are merged.")
+
+  tab.visit("/duplicates")
+  expect tab.count(css(".pair")) == 5
+  tab.click("Harbour Light Hotel")
+  expect tab.texts(css(".attached li a")) == ["Colin Reyes", "Amira Haddad"]
+  expect tab.texts(css(".facts dd")).join("|")
+    == "(250) 555-0135|700 Wharf Street|Victoria, BC|—|Hotels|Maya|$14,800|$0"
+  tab.click(role(:link, "Harbor Light Hotel"))
+  expect tab.texts(css(".attached li a")) == ["Greta Lindqvist"]
+  expect tab.texts(css(".facts dd")).join("|")
+    == "(503) 555-0108|2 Marine Drive|Astoria, OR|harborlight.example|Hotels|Tom|$8,900|$22,000"
+}
+
+test "a pair that's split without being marked is suggested again" {
+  tab = begin_split()
+  tab.click("Give all to Harbour Light Hotel")
+  expect tab.texts(css(".gets"))[1] == "2 contacts, 2 deals and 1 note"
+  tab.click("Never suggest these two as duplicates again")
+  tab.click("Split companies")
+  expect tab.texts(css("nav .count")) == ["6"]
+}
+
+test "a merge is split three weeks later, from under another one" {
+  tab = open_tab("/companies/1")
+  for name in ["Kestral Freight", "Kestrel"] {
+    tab.click("Merge with {name}")
+    tab.click("Merge companies")
+  }
+
+  tab.close()
+  wait(24h * 21)
+  later = open_tab("/companies/7")
+  later.click("Split off Kestral Freight")
+  later.click("Split companies")
+  expect later.texts(css("h2")) == ["Kestral Freight"]
+  expect later.texts(css("[role=tab]")) == ["Contacts (1)", "Deals (1)", "Notes (1)"]
+  later.click("Kestrel Freight, Inc.")
+  expect later.texts(css("[role=tab]")) == ["Contacts (2)", "Deals (2)", "Notes (2)"]
+  expect later.texts(css(".merged div")) == ["Kestrel was merged in 3 weeks ago"]
+}
+
+test "a note that another tab adds during a split is asked about too" {
+  tab = begin_split()
+  tab.click("Give all to Harbor Light Hotel")
+  other = open_tab("/")
+  other.click("Harbor Light Hotel")
+  other.click("Notes (2)")
+  other.type("New note", "Just in")
+  other.click("Add note")
+  expect tab.is_visible("1 to decide") and tab.is_disabled("Split companies")
+}
