@@ -37,7 +37,11 @@ pub view Frame(children: view()) {
           <Icon name={icons.merge}/>"Merges"
         </SectionLink>
       </nav>
-      <div class="row muted">"Saved in this browser"</div>
+      <div class="row tools">
+        <button class="ghost" aria-label="Import and backup" on.click={dialogs.open(:files)}>
+          <Icon name={icons.archive}/><span class="wide-only">"Import and backup"</span>
+        </button>
+      </div>
     </header>
     children()
     <dialogs.OpenDialog/>

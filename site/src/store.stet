@@ -13,6 +13,7 @@ var opened_at = Clock.now()
 live saved =
   storage.slot("book", sample_book(@opened_at), area: :unsent, on.outside_change: offer_undo.stop())
 
+pub live is_untouched_sample = @saved.found is none
 pub live book = @saved.value
 pub live companies = rows.company_rows(@book)
 pub live contacts = rows.contact_rows(@book)
@@ -24,6 +25,16 @@ pub live profiles = matches.profiles_of(@entries)
 live found = matches.find_matches(@profiles)
 pub live suggestions = suggest(@book, @found)
 pub live suspects = Set.of(@suggestions.flat_map(pair => [pair.first, pair.second]))
+
+task warn_if_unreadable {
+  run while @saved.is_unreadable
+
+  toasts.show(
+    "The saved book couldn’t be read, so this is the sample. You can restore a backup.",
+    kind: :error,
+    duration: 0s,
+  )
+}
 
 table explain(refusal: Refusal) -> Str {
   :no_such_company => "That company is no longer in the book."

@@ -86,5 +86,20 @@ view Overview() at "/" in Companies {
     <div><dt>"Open deals"</dt><dd>{money(open_total(store.deals))}</dd></div>
   </dl>
   <TopDuplicates/>
-  <Pipeline/>
+  if not store.deals.is_empty() { <Pipeline/> }
+  if store.companies.is_empty() {
+    <div class="empty">
+      <Icon name={icons.book_open}/>
+      <p>"The book is empty. Add a company, or bring in a spreadsheet of them."</p>
+      <button class="primary" on.click={dialogs.open(:files)}>"Import companies"</button>
+    </div>
+  } else if store.is_untouched_sample {
+    <p class="muted">
+      "This is a sample, with "
+      <a href="/merges">"a mistaken merge"</a>
+      " to try splitting. When you’re ready, "
+      <button class="link" on.click={dialogs.open(:files)}>"start your own book"</button>
+      "."
+    </p>
+  }
 }

@@ -3,6 +3,7 @@ import widgets/dialog
 import ../rules/details { CompanyId }
 import ../rules/records { Content }
 import ./company_form { CompanyForm }
+import ./files_dialog { FilesDialog }
 import ./merge_dialog { MergeDialog, PartnerPicker }
 import ./record_forms { RecordForm, Target }
 import ./split_dialog { SplitDialog }
@@ -14,6 +15,7 @@ pub type Request =
   | find_partner(CompanyId)
   | merge(kept: CompanyId, absorbed: CompanyId)
   | split(leaving: CompanyId)
+  | files
 
 var request: Request? = none
 
@@ -31,6 +33,7 @@ pub view OpenDialog() {
     :find_partner(id) => <PartnerPicker id={id}/>
     :merge(kept, absorbed) => <MergeDialog kept={kept} absorbed={absorbed}/>
     :split(leaving) => <SplitDialog leaving={leaving}/>
+    :files => <FilesDialog/>
   }
 }
 

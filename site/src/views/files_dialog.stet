@@ -1,0 +1,100 @@
+// Brings companies in from a spreadsheet, and backs up or replaces the whole book.
+import browser
+import router
+import uploads { FileButton }
+import widgets/dialog
+import ../rules/book { Book }
+import ../rules/transfer { read_backup, read_sheet, write_backup }
+import ../sample { sample_book }
+import ../store
+import ./dialogs
+
+pub view FilesDialog() {
+  var problem = ""
+
+  action import_sheet(file: File) {
+    skip if running
+
+    text = await Files.read_text(file) else {
+      @problem = "That file couldn’t be read as UTF-8 text."
+      return
+    }
+
+    add_companies(text) catch bad { @problem = "That file couldn’t be imported. {bad.reason}" }
+  }
+
+  action restore(file: File) {
+    skip if running
+
+    text = await Files.read_text(file) else ""
+    if read_backup(text) is some(backup) {
+      await replace_book(backup, "the backup")
+    } else {
+      @problem = "That file isn’t a backup of a customer book."
+    }
+  }
+
+  <dialog.Dialog aria-label="Import and backup" on.close={dialogs.close()}>
+    <h2>"Import and backup"</h2>
+    if not @problem.is_empty() { <p class="alert danger" role="alert">{@problem}</p> }
+    <ul class="list">
+      <li>
+        <div>
+          "Import companies"
+          <small>"From a CSV file with columns such as Name, Phone, Street and City."</small>
+        </div>
+        <FileButton
+          accept=".csv"
+          multiple={false}
+          on.files={for file in value { import_sheet(file) }}
+        >
+          "Import…"
+        </FileButton>
+      </li>
+      <li>
+        <div>"Back up"<small>"The book is only saved in this browser."</small></div>
+        <button on.click={Files.download(File([write_backup(store.book)], "customer-book.json"))}>
+          "Download"
+        </button>
+        <FileButton accept=".json" multiple={false} on.files={for file in value { restore(file) }}>
+          "Restore…"
+        </FileButton>
+      </li>
+      <li>
+        <div>"Start over"<small>"This replaces the whole book."</small></div>
+        <button on.click={await replace_book(sample_book(Clock.now()), "the sample")}>
+          "Sample"
+        </button>
+        <button on.click={await replace_book(Book(), "an empty one")}>"Empty book"</button>
+      </li>
+    </ul>
+    <footer><button on.click={dialogs.close()}>"Close"</button></footer>
+  </dialog.Dialog>
+}
+
+fn add_companies(text: Str) {
+  sheet = read_sheet(text)
+  var done = "Imported {sheet.companies.size.with_noun("company", "companies")}"
+  if sheet.nameless_rows > 0 {
+    done += ", and skipped {sheet.nameless_rows.with_noun("row", "rows")} with no name"
+  }
+
+  store.change(done, book => for company in sheet.companies { _ = book.add_company(company) })
+  dialogs.close()
+}
+
+fn replace_book(take replacement: Book, take name: Text) {
+  detail = "Everything that’s in it now will be gone, unless you’ve downloaded a backup."
+  if not await dialog.confirm(
+    "Replace this book with {name}?",
+    detail: detail,
+    accept: "Replace",
+    is_destructive: true,
+  ) {
+    return
+  }
+
+  store.change("Replaced the book with {name}", book => book = copy replacement)
+  router.push("/")
+  dialogs.close()
+}

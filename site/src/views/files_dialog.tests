@@ -1,0 +1,65 @@
+import test_tabs { BrowserTab, css, open_tab }
+
+with test_tabs
+
+fn choose_file(tab: BrowserTab, extension: Str, content: [u8]) {
+  tab.add_file("chosen{extension}", "text/plain", content)
+  tab.type(css("input[accept='{extension}']"), "chosen{extension}")
+}
+
+test "starting over asks first, and every screen has something to say about an empty book" {
+  tab = open_tab("/")
+  tab.click("start your own book")
+  tab.click("Empty book")
+  tab.click("Cancel")
+  expect tab.texts(css("h1")) == ["Companies 13"]
+  tab.click("Empty book")
+  tab.click("Replace")
+  tab.reload()
+  expect tab.texts(css(".stats dd")) == ["0", "0", "$0"]
+  for (link, words) in [
+    ("Contacts", "No contacts yet."),
+    ("Deals", "No deals yet."),
+    ("Duplicates", "Nothing to review"),
+    ("Merges", "No companies are merged."),
+  ] {
+    tab.click(css("nav a", text: link))
+    expect tab.is_visible(words)
+  }
+}
+
+test "imported companies are checked for duplicates" {
+  tab = open_tab("/duplicates")
+  tab.click("Import and backup")
+  choose_file(tab, ".csv", "Name,City\nBluebell Nurseries Ltd,Salem\nZinc Works,Bend\n,Boise")
+  expect tab.is_visible("Imported 2 companies, and skipped 1 row with no name")
+  expect tab.count(css(".pair")) == 6
+}
+
+test "a backup carries the book to another browser" {
+  tab = open_tab("/duplicates")
+  tab.click(css(".pair:last-child button.ghost"))
+  tab.click("Import and backup")
+  tab.click("Download")
+  phone = open_tab("/duplicates", browser: "phone")
+  phone.click("Import and backup")
+  choose_file(phone, ".json", tab.downloads()[0].body)
+  phone.click("Replace")
+  expect phone.texts(css("nav .count")) == ["4"]
+}
+
+test "the wrong kind of file changes nothing, and says why" {
+  tab = open_tab("/duplicates")
+  tab.click("Import and backup")
+  choose_file(tab, ".json", "[]")
+  expect tab.is_visible("That file isn’t a backup of a customer book.")
+  choose_file(tab, ".csv", "Name")
+  expect tab.is_visible("That file couldn’t be imported. It has no companies.")
+  expect tab.stored(:unsent, "book") is none
+}
+
+test "a saved book that can't be read isn't passed over in silence" {
+  tab = open_tab("/duplicates")
+  tab.store(:unsent, "book", "damaged")
+  expect tab.has_text(css(".toast"), "The saved book couldn’t be read")
+}
