@@ -6,6 +6,7 @@ import widgets/dialog
 import widgets/toasts
 import widgets/tooltips
 import ./store
+import ./views/commands
 import ./views/companies
 import ./views/contacts
 import ./views/deals
@@ -14,7 +15,7 @@ import ./views/duplicates
 import ./views/merges
 
 pub view Frame(children: view()) {
-  <div class="shell side">
+  <div class="shell side" on.keydown={commands.press(event)}>
     <header>
       <a class="brand" href="/"><Icon name={icons.book_user}/>"Customer Book"</a>
       <nav>
@@ -38,6 +39,9 @@ pub view Frame(children: view()) {
         </SectionLink>
       </nav>
       <div class="row tools">
+        <button class="ghost" aria-label="Search everything" on.click={dialogs.open(:search)}>
+          <Icon name={icons.search}/><span class="wide-only">"Search everything"</span>
+        </button>
         <button class="ghost" aria-label="Import and backup" on.click={dialogs.open(:files)}>
           <Icon name={icons.archive}/><span class="wide-only">"Import and backup"</span>
         </button>

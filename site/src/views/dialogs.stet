@@ -2,6 +2,7 @@
 import widgets/dialog
 import ../rules/details { CompanyId }
 import ../rules/records { Content }
+import ./commands { SearchPalette }
 import ./company_form { CompanyForm }
 import ./files_dialog { FilesDialog }
 import ./merge_dialog { MergeDialog, PartnerPicker }
@@ -16,6 +17,7 @@ pub type Request =
   | merge(kept: CompanyId, absorbed: CompanyId)
   | split(leaving: CompanyId)
   | files
+  | search
 
 var request: Request? = none
 
@@ -34,6 +36,7 @@ pub view OpenDialog() {
     :merge(kept, absorbed) => <MergeDialog kept={kept} absorbed={absorbed}/>
     :split(leaving) => <SplitDialog leaving={leaving}/>
     :files => <FilesDialog/>
+    :search => <SearchPalette/>
   }
 }
 
