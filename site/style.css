@@ -12,12 +12,18 @@
 
 .brand { font-family: var(--font-heading); font-size: 1.1rem }
 
+/* These boxes space their children with a gap, in place of the look's margins. */
+:is(.list-pane, .detail-pane) > header > *, .detail-pane > *, .pair > *, .side-card > *, .named p, .wide-dialog form > :not(footer) { margin-block: 0 }
+
+.tools { flex-wrap: wrap; gap: .1rem }
+.tools button { color: var(--muted-foreground) }
+
 /* The list and the detail pane */
 
 .browser { min-width: 0 }
 .list-pane, .detail-pane { display: flex; flex-direction: column; box-sizing: border-box }
-.list-pane { gap: .75rem; padding: 1.5rem 1.25rem 1rem }
-.detail-pane { gap: 1.5rem; padding: 1.5rem 2rem 3rem; overflow-wrap: anywhere }
+.list-pane { gap: .75rem; padding: 1.5rem 1.25rem 0 }
+.detail-pane { gap: 1.75rem; padding: 1.5rem 2rem 3rem; overflow-wrap: anywhere }
 .detail-pane > * { flex: none; max-width: 56rem }
 :is(.list-pane, .detail-pane) > header { display: flex; flex-wrap: wrap; align-items: center; gap: .75rem 1rem }
 .list-pane h1 { flex: 1; font-size: 1.5rem }
@@ -25,6 +31,8 @@
 .detail-pane hgroup { flex: 1 1 12rem }
 .detail-pane h2 { font-family: var(--font-heading); font-size: 1.7rem; line-height: 1.2 }
 .detail-pane h3 { margin-bottom: .75rem; font-size: 1.1rem }
+.stats { grid-template-columns: repeat(3, auto) }
+.list small { white-space: normal }
 .back { display: flex; align-items: center; gap: .4rem; text-decoration: none }
 
 @media screen {
@@ -78,9 +86,14 @@
 dialog h2 { font-family: var(--font-heading); font-size: 1.4rem; overflow-wrap: anywhere }
 .fields { display: grid; grid-template-columns: repeat(2, minmax(0, 1fr)); gap: .9rem 1rem }
 .fields > :first-child { grid-column: 1 / -1 }
-.wide-dialog { width: min(52rem, 100vw - 1rem); max-width: none }
+.wide-dialog { width: min(52rem, 100vw - 1rem); max-width: none; padding-bottom: 0; scroll-padding-bottom: 5rem }
 .wide-dialog form { max-width: none; gap: .85rem; overflow-wrap: anywhere }
 .wide-dialog h2 + .muted { margin-top: -.6rem }
+.wide-dialog footer { position: sticky; bottom: 0; margin: 0; padding-block: .85rem; background: var(--popover) }
+.wide-dialog footer label { margin-inline-end: auto }
+.partner-search { width: 100% }
+.file-jobs li { flex-wrap: wrap }
+.file-jobs li > div { flex: 1 1 12rem }
 
 /* Choosing between two companies, in a merge or a split */
 
@@ -100,6 +113,7 @@ dialog h2 { font-family: var(--font-heading); font-size: 1.4rem; overflow-wrap: 
   font-weight: 400;
 }
 .choice { width: auto; color: var(--muted-foreground); cursor: pointer; transition: background .12s }
+.choice small { display: block }
 .choice input { flex: none; margin: 0 }
 .choice:hover { background: var(--muted) }
 .choice:has(:checked) { border-color: var(--primary); background: var(--tint); color: var(--foreground) }
@@ -131,6 +145,7 @@ mark { padding: .05em .3em; margin-inline: -.3em; border-radius: .25em; backgrou
 .notice { flex-wrap: wrap; padding: .6rem .9rem; border-radius: var(--radius); background: var(--tint) }
 .notice > div { flex: 1 1 13rem }
 .notice > .row { flex: none; gap: .25rem }
+.notice button:not(.ghost) { border: 1px solid var(--border); background: var(--card) }
 .suspect, .top-duplicates { background: color-mix(in srgb, var(--highlight) 45%, var(--background)) }
 .top-duplicates { padding: 1rem 1.25rem .4rem; border-radius: var(--radius) }
 .top-duplicates h3 { margin: 0 }

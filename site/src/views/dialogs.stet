@@ -48,12 +48,14 @@ pub view FormDialog(
   on.submit,
   children: view(),
   is_wide: Bool = false,
+  beside_buttons: view(),
 ) {
   <dialog.AlertDialog aria-label={title} class.wide-dialog={is_wide} on.close={close()}>
     <form on.submit={if can_submit { on.submit() }}>
       <h2>{title}</h2>
       children()
       <footer>
+        beside_buttons()
         <button type="button" on.click={close()}>"Cancel"</button>
         <button class="primary" disabled={not can_submit}>{submit}</button>
       </footer>

@@ -37,7 +37,7 @@ pub view FilesDialog() {
   <dialog.Dialog aria-label="Import and backup" on.close={dialogs.close()}>
     <h2>"Import and backup"</h2>
     if not @problem.is_empty() { <p class="alert danger" role="alert">{@problem}</p> }
-    <ul class="list">
+    <ul class="list file-jobs">
       <li>
         <div>
           "Import companies"

@@ -9,7 +9,7 @@ import ../rules/details { CompanyId, Details, Field }
 import ../rules/rows { describe_records }
 import ../store
 import ./dialogs { FormDialog }
-import ./parts { dotted, opened_number }
+import ./parts { opened_number }
 
 pub view MergeDialog(kept: CompanyId, absorbed: CompanyId) {
   // At first, the other company only fills in what the kept one leaves blank.
@@ -120,6 +120,7 @@ pub view PartnerPicker(id: CompanyId) {
     <h2>"Merge {store.book.name(id)} with…"</h2>
     <combobox.Combobox
       aria-label="Other company"
+      class="partner-search"
       placeholder="Type a name"
       mode={:always_open}
       text={@typed}
@@ -129,7 +130,7 @@ pub view PartnerPicker(id: CompanyId) {
     >
       view row(other) {
         <span>
-          {other.name} " " <small class="muted">{dotted([other.city, other.phone])}</small>
+          {other.name} " " <small class="muted">{other.city}</small>
         </span>
       }
     </combobox.Combobox>

@@ -6,6 +6,7 @@ import widgets/relative_time { RelativeTime }
 import ../app { Frame }
 import ../rules/changes { Merge }
 import ../rules/details { CompanyId }
+import ../rules/rows { aliases }
 import ../rules/split_plan { questions_for }
 import ../store
 import ./dialogs
@@ -55,12 +56,14 @@ view Merges() at "/merges" in Frame {
         }
       }
     </data_table.Table>
-    if not @rows.is_empty() { <data_table.Footer table={@table}/> }
+    if @table.page_count > 1 { <data_table.Footer table={@table}/> }
   </main>
 }
 
 // The merges that made a company, for its own page.
 pub view MergeNotices(company: CompanyId) {
+  live other_names = aliases(store.book, company).join(" · ")
+
   for merge in store.book.merges()
       if store.book.survivor(merge.absorbed) == company
       key merge.absorbed {
@@ -70,6 +73,9 @@ pub view MergeNotices(company: CompanyId) {
         <strong>{store.book.name(merge.absorbed)}</strong>
         " was merged in "
         <RelativeTime at={merge.at} is_past={true}/>
+        if merge.taken.has(:name) and not @other_names.is_empty() {
+          <small>"Also entered as {@other_names}"</small>
+        }
       </div>
       <SplitButton absorbed={merge.absorbed}/>
     </div>

@@ -2,7 +2,7 @@
 import avatar { Avatar }
 import widgets/relative_time { RelativeTime }
 import ../rules/book { Answers }
-import ../rules/details { CompanyId, Field }
+import ../rules/details { CompanyId, Details, Field }
 import ../rules/filing { Side }
 import ../rules/split_plan { Preview, Question, Subject, preview, questions_for }
 import ../store
@@ -15,7 +15,7 @@ pub view SplitDialog(leaving: CompanyId) {
   live questions = questions_for(store.book, leaving)
   live unanswered = @questions.count(question => not @answers.has(question.id))
   live is_merged = store.book.forwarding.is_merged(leaving)
-  live names = side_names(leaving)
+  live labels = side_labels(leaving)
 
   <FormDialog
     title="Split a merge"
@@ -46,19 +46,21 @@ pub view SplitDialog(leaving: CompanyId) {
           for question in @questions {
             <Prompt
               question={question}
-              names={@names}
+              labels={@labels}
               answer={@answers.get(question.id)}
               on.answer={@answers[question.id] = value}
             />
           }
           if @questions.size > 1 {
             <AllToOne
-              names={@names}
+              labels={@labels}
               on.answer={@answers = Map.of(@questions, it => (it.id, value))}
             />
           }
         </div>
       }
+    }
+    view beside_buttons() {
       <label>
         <input type="checkbox" checked={edit @marks_different}/>
         "Never suggest these two as duplicates again"
@@ -67,11 +69,17 @@ pub view SplitDialog(leaving: CompanyId) {
   </FormDialog>
 }
 
-// What to call each side. The names stay put while the answers change, and always differ.
-fn side_names(leaving: CompanyId) -> List<Text> {
-  staying = preview(store.book, leaving, Map(), :stays)?.details.name else ""
-  left = store.book.name(leaving)
-  if staying == left { ["{staying} (first)", "{left} (second)"] } else { [staying, left] }
+// What to call each side, which stays put while the answers change. Two companies that were merged
+// by mistake are likely to have much the same name, so their cities are shown too.
+fn side_labels(leaving: CompanyId) -> List<Details> {
+  var labels: List<Details> =
+    Side.all.filter_map(side => preview(store.book, leaving, Map(), side)?.details)
+  if labels is [first, second] and first.name == second.name {
+    labels[0].name += " (first)"
+    labels[1].name += " (second)"
+  }
+
+  labels
 }
 
 const listed_fields: List<Field> = [:phone, :street, :website, :salesperson]
@@ -95,14 +103,15 @@ view SideCard(outcome: Preview) {
   </div>
 }
 
-view Prompt(question: Question, names: [Text], answer: Side?, on.answer: Side) {
+view Prompt(question: Question, labels: [Details], answer: Side?, on.answer: Side) {
   (title, kind) = describe(question.subject)
 
   <div class="picker-row" role="group" aria-label={title}>
     <div class="named">
       <div>{title}<small>"{kind} · "<RelativeTime at={question.at} is_past={true}/></small></div>
     </div>
-    for at, side in Side.all key side {
+    for at, label in labels key at {
+      side = Side.all[at]
       <label class="choice">
         <input
           type="radio"
@@ -110,20 +119,21 @@ view Prompt(question: Question, names: [Text], answer: Side?, on.answer: Side) {
           checked={answer == side}
           on.change={on.answer(side)}
         />
-        <span>{names[at]}</span>
+        <span>{label.name}<small>{label.city}</small></span>
       </label>
     }
   </div>
 }
 
-view AllToOne(names: [Text], on.answer: Side) {
+view AllToOne(labels: [Details], on.answer: Side) {
   <div class="picker-row">
     <span></span>
-    for at, side in Side.all key side {
+    for at, label in labels key at {
+      side = Side.all[at]
       <button
         type="button"
-        class="ghost small"
-        aria-label="Give all to {names[at]}"
+        class="small"
+        aria-label="Give all to {label.name}"
         on.click={on.answer(side)}
       >
         "Give all"

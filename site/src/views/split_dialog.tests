@@ -9,7 +9,7 @@ fn begin_split() -> BrowserTab {
 }
 
 fn answer(tab: BrowserTab, question: Int, name: Str) {
-  tab.click(css(".questions > :nth-child({question}) .choice", text: name))
+  tab.click(css(".questions > :nth-child({question}) .choice", showing: name))
 }
 
 test "a split asks about each newer record, and returns the originals by itself" {
