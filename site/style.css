@@ -91,7 +91,8 @@ dialog h2 { font-family: var(--font-heading); font-size: 1.4rem; overflow-wrap: 
 .wide-dialog h2 + .muted { margin-top: -.6rem }
 .wide-dialog footer { position: sticky; bottom: 0; margin: 0; padding-block: .85rem; background: var(--popover) }
 .wide-dialog footer label { margin-inline-end: auto }
-.partner-search { width: 100% }
+.dialog-search { width: 100% }
+dialog:has(.dialog-search) { width: 36rem; margin-top: 12vh }
 .file-jobs li { flex-wrap: wrap }
 .file-jobs li > div { flex: 1 1 12rem }
 

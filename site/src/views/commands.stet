@@ -1,9 +1,12 @@
 // The keyboard's shortcuts, and the palette that jumps to any company, contact or deal.
 import router
+import text_search
+import widgets/combobox
+import widgets/dialog
 import widgets/shortcuts { Command }
 import ../store
 import ./dialogs
-import ./parts { dotted }
+import ./parts { dotted, most_offered }
 
 type Action = search | new_company | go(Href)
 
@@ -33,11 +36,33 @@ fn jump(address: Href, label: [Text]) -> Command<Action> {
   Command { id: :go(address), label: dotted(label) }
 }
 
+// This isn't `shortcuts.Palette`, which would draw a row for every record in the book.
 pub view SearchPalette() {
+  var typed = ""
   live commands = @fixed.filter(command => command.id is not :search)
     + store.companies.map(it => jump("/companies/{Int(it.id)}", [it.name, it.aliases, it.city]))
     + store.contacts.map(it => jump("/contacts/{Int(it.id)}", [it.name, it.company]))
     + store.deals.map(it => jump("/deals/{Int(it.id)}", [it.title, it.company]))
+  live found = @commands.filter(command => text_search.contains(command.label, @typed.trim()))
 
-  <shortcuts.Palette commands={@commands} on.run={run(value)} on.close={dialogs.close()}/>
+  <dialog.Dialog aria-label="Search everything" on.close={dialogs.close()}>
+    <combobox.Combobox
+      aria-label="Find"
+      class="dialog-search"
+      placeholder="Find a company, contact or deal"
+      mode={:always_open}
+      text={@typed}
+      options={@found[..min(@found.size, most_offered)]}
+      on.input={@typed = value}
+      on.pick={
+        dialogs.close()
+        run(value.id)
+      }
+    >
+      view row(command) {
+        <span>{command.label}</span>
+        if not command.keys.is_empty() { <shortcuts.KeyCaps keys={command.keys}/> }
+      }
+    </combobox.Combobox>
+  </dialog.Dialog>
 }

@@ -9,7 +9,7 @@ import ../rules/details { CompanyId, Details, Field }
 import ../rules/rows { describe_records }
 import ../store
 import ./dialogs { FormDialog }
-import ./parts { opened_number }
+import ./parts { most_offered, opened_number }
 
 pub view MergeDialog(kept: CompanyId, absorbed: CompanyId) {
   // At first, the other company only fills in what the kept one leaves blank.
@@ -107,8 +107,6 @@ fn merge(kept: CompanyId, absorbed: CompanyId, taken: [Field], name: Str) {
   if opened_number() == Int(absorbed) { router.replace("/companies/{Int(kept)}") }
 }
 
-const most_offered = 50
-
 // Finds the other company, for a merge that the page hasn't suggested.
 pub view PartnerPicker(id: CompanyId) {
   var typed = ""
@@ -120,7 +118,7 @@ pub view PartnerPicker(id: CompanyId) {
     <h2>"Merge {store.book.name(id)} with…"</h2>
     <combobox.Combobox
       aria-label="Other company"
-      class="partner-search"
+      class="dialog-search"
       placeholder="Type a name"
       mode={:always_open}
       text={@typed}

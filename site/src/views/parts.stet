@@ -8,6 +8,9 @@ import ../rules/details { CompanyId, Field }
 import ../rules/records { Dollars, Stage }
 import ../store
 
+// A combobox draws every option that it's given.
+pub const most_offered = 50
+
 pub fn money(amount: Dollars) -> Text {
   locale.money(amount, "USD", decimals: if amount.units % 100 == 0 { 0 } else { 2 })
 }

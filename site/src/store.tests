@@ -1,0 +1,53 @@
+import json
+import random
+import test_tabs { css, open_tab }
+import ./rules/details { Details }
+import ./rules/records { Contact, Deal }
+
+with test_tabs
+
+// A thousand companies with three records each, of which a hundred are merged into others.
+fn large_book() -> Book {
+  var large = Book(), dice = random.new(1)
+  now = Moment.epoch()
+  for number in 0..1000 {
+    word = List.filled_by(8, _ => "{Char(u8(97 + dice.below(26)))}").join("")
+    trade = ["Dental", "Freight", "Bakery", "Roofing"][number % 4]
+    id = large.add_company(Details {
+      name: "{word} {trade}",
+      phone: "555 {(number % 950).zero_pad(4)}",
+    })
+
+    _ = large.add_record(id, :contact(Contact { name: "Person {number}" }), now)
+    _ = large.add_record(id, :deal(Deal { title: "Deal {number}", amount: 10 }), now)
+    _ = large.add_record(id, :note("Note {number}"), now)
+  }
+
+  ids = large.companies()
+  for number in 100..200 { large.merge(ids[number], ids[number + 100], [:phone], now) }
+  large
+}
+
+test "a large book can be searched and merged" {
+  set_time_limit(120s)
+  tab = open_tab("/duplicates")
+  tab.store(:unsent, "book", json.encode(large_book()))
+  expect tab.texts(css("nav .count")) == ["50"] and tab.count(css(".pair")) == 20
+  tab.click("Show more")
+  expect tab.count(css(".pair")) == 40
+  tab.click(css(".pair:first-child button", text: "Merge…"))
+  tab.click("Merge companies")
+  tab.click(css("nav a", text: "Companies"))
+  expect tab.texts(css(".stats dd")) == ["899", "1000", "$10,000"]
+  expect tab.count(css(".row-link")) < 100
+  tab.click("Search everything")
+  expect tab.count(css("[role=option]")) <= 100
+  tab.type(css("dialog input"), "Person 777")
+  tab.press("enter")
+  expect tab.texts(css("h2")) == ["Person 777"]
+}
+
+test "clicking and typing at random never makes the page panic" {
+  set_time_limit(120s)
+  open_tab(each("/companies/1", "/duplicates", "/merges")).run_random_steps(60)
+}
