@@ -120,20 +120,22 @@ view AddButton(company: CompanyId, blank: Content) {
 }
 
 view NewNote(company: CompanyId) {
-  live typed: Text = @drafts.get(company) else ""
+  // The note may have been begun on a company that has since been merged into this one.
+  live begun_on = store.book.entries_of(company).first_where(id => @drafts.has(id)) else company
+  live typed: Text = @drafts.get(@begun_on) else ""
   live text: Text = unicode.trim(@typed)
 
   <form
     class="new-note"
     on.submit={
-      if record_forms.save(:add_to(company), :note(@text)) { @drafts.swap_remove(company) }
+      if record_forms.save(:add_to(company), :note(@text)) { @drafts.swap_remove(@begun_on) }
     }
   >
     <textarea
       aria-label="New note"
       placeholder="Write a note…"
       value={@typed}
-      on.input={@drafts[company] = value}
+      on.input={if value.is_empty() { @drafts.swap_remove(@begun_on) } else { @drafts[@begun_on] = value }}
     ></textarea>
     <button disabled={@text.is_empty()}>"Add note"</button>
   </form>

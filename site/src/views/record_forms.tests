@@ -68,3 +68,12 @@ test "saving a contact that another tab has deleted says so, and keeps the form"
   expect one.is_visible("That record is no longer in the book.")
   expect one.value("Name") == "Luis Ortega"
 }
+
+test "a half-written note follows its company into a merge" {
+  tab = open_tab("/companies/7")
+  tab.click("Notes (1)")
+  tab.type("New note", "Ask about")
+  tab.click("Merge with Kestrel Freight, Inc.")
+  tab.click("Merge companies")
+  expect tab.address() == "/companies/1" and tab.value("New note") == "Ask about"
+}
