@@ -51,3 +51,10 @@ test "clicking and typing at random never makes the page panic" {
   set_time_limit(120s)
   open_tab(each("/companies/1", "/duplicates", "/merges")).run_random_steps(60)
 }
+
+test "the person is told when the browser has no room to save" {
+  tab = open_tab("/duplicates")
+  tab.set_storage_full(true)
+  tab.click(css(".pair:last-child button.ghost"))
+  expect tab.is_visible("Your changes couldn't be saved on this device.")
+}

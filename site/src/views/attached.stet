@@ -135,7 +135,9 @@ view NewNote(company: CompanyId) {
       aria-label="New note"
       placeholder="Write a note…"
       value={@typed}
-      on.input={if value.is_empty() { @drafts.swap_remove(@begun_on) } else { @drafts[@begun_on] = value }}
+      on.input={
+        if value.is_empty() { @drafts.swap_remove(@begun_on) } else { @drafts[@begun_on] = value }
+      }
     ></textarea>
     <button disabled={@text.is_empty()}>"Add note"</button>
   </form>

@@ -40,3 +40,10 @@ test "a search finds a company by a name that lost in a merge" {
 test "a link to a company that isn't there says so" {
   expect open_tab("/companies/9999").is_visible("This company isn’t in the book")
 }
+
+test "a company's link can be copied" {
+  tab = open_tab("/companies/7")
+  tab.click("More")
+  tab.click("Copy link")
+  expect (tab.copied() else "").ends_with("/companies/7")
+}

@@ -12,3 +12,10 @@ test "deals are listed with the largest first, and one opens beside them" {
   expect tab.texts(css(".figure")) == ["$18,600"]
   expect tab.texts(css(".card a")) == ["Okafor Bros. Mfg Co"]
 }
+
+test "deals can be filtered by stage" {
+  tab = open_tab("/deals")
+  tab.click(css(".list-pane > header button"))
+  tab.click(css("label, [role=menuitemcheckbox], [role=option]", showing: "Lost"))
+  expect tab.texts(css(".row-link")) == ["Walk-in cooler alarms"]
+}

@@ -60,3 +60,11 @@ test "two tabs can't both make the same merge" {
   expect other.is_visible("One of these companies has just been merged or deleted.")
   expect other.is_disabled("Merge companies")
 }
+
+test "a marked pair can still be merged by hand, after a warning" {
+  tab = open_tab("/companies/1")
+  tab.click("Different from Kestral Freight")
+  merging = begin_merge()
+  expect merging.is_visible("These two were marked as different.")
+  expect not merging.is_disabled("Merge companies")
+}
