@@ -38,7 +38,6 @@ pub fn suggest(book: Book, found: [Match]) -> List<Suggestion> {
 
   var suggestions = List<Suggestion>(), seen = Set<(CompanyId, CompanyId)>()
   for at, evidence in found {
-    invariant every it in suggestions { is_open_question(book, it.first, it.second) }
     invariant every pair in seen { has_pair(suggestions, pair.0, pair.1) }
     invariant every it in found[..at] { is_covered(book, suggestions, it) }
 

@@ -33,6 +33,7 @@ pub fn find_source(changes: [Change], company: CompanyId, field: Field) -> Sourc
 
   var from = company
   for at, change in reverse changes {
+    // Asking the earlier changes about `from` is the same as asking them all about `company`.
     invariant source_after(changes[..at], from, field) == source_after(changes, company, field)
 
     match change {

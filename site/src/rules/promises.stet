@@ -100,6 +100,8 @@ pub fn a_split_undoes_its_merge(
   }
 
   spec filing = book.records[id].filing
+
+  // No record can be newer than a merge that hasn't been made yet.
   prove book.forwarding.is_merged(absorbed) or not filing.is_newer_than_merge(absorbed)
   book.merge(kept, absorbed, taken, now)
   for step in steps {
@@ -113,6 +115,8 @@ pub fn a_split_undoes_its_merge(
   }
 
   book.split(absorbed, answers)
+
+  // The record's filing never changed, so it's enough to see where its home forwards to.
   prove if book.records.get(id) is some(record) { record.filing == filing }
   prove book.survivor(filing.home) == book.survivor(first_owner)
 }

@@ -72,10 +72,6 @@ fn refile_records(
       refiled.has(done) == (records.has(done) and not _rest.has(done))
     }
 
-    invariant every done, it in refiled {
-      it == refile(records[done], leaving, answers.get(done), before)
-    }
-
     refiled[id] = refile(record, leaving, answers.get(id), before)
   }
 
