@@ -55,3 +55,17 @@ test "the first screen and a company's own page point out duplicates" {
   tab.click("Different from Kestrel")
   expect tab.count(css(".suspect")) == 0 and tab.count(css(".flag")) == 6
 }
+
+test "a match with a value that lost in a merge shows that value" {
+  tab = open_tab("/companies/7")
+  tab.click("More")
+  tab.click("Merge with…")
+  tab.type("Other company", "Inc.")
+  tab.press("enter")
+  tab.click(css(".pick-website .choice", text: "Leave blank"))
+  tab.click("Merge companies")
+  tab.visit("/duplicates")
+  expect tab.texts(css(".entered-as")) == ["Kestrel Freight, Inc."]
+  expect tab.texts(css(".pair:nth-child(3) dd mark"))
+    == ["kestrelfreight.example", "https://www.kestrelfreight.example/"]
+}

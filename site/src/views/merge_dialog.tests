@@ -39,6 +39,8 @@ test "a merge keeps the picked values and every record, and the old link opens i
     "$9,500",
   ]
   expect tab.texts(css("[role=tab]")) == ["Contacts (3)", "Deals (3)", "Notes (2)"]
+  expect tab.texts(css(".attached small")).map(line => line.contains("from Kestrel Freight"))
+    == [true, true, false]
   tab.visit("/")
   expect tab.texts(css(".stats dd")) == ["12", "15", "$185,600"]
 }

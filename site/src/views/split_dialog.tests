@@ -22,6 +22,8 @@ test "a split asks about each newer record, and returns the originals by itself"
   answer(tab, 3, "Harbour Light Hotel")
   expect tab.is_visible("1 to decide") and tab.is_disabled("Split companies")
   answer(tab, 4, "Harbor Light Hotel")
+  expect tab.texts(css(".side-card dd:not(.gets)")).join("|")
+    == "(503) 555-0108|2 Marine Drive|harborlight.example|Tom|(250) 555-0135|700 Wharf Street|Maya"
   expect tab.texts(css(".gets")) == ["1 contact, 2 deals and 2 notes", "2 contacts and 1 deal"]
   tab.click("Split companies")
   expect tab.is_visible("No companies are merged.")
