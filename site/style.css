@@ -90,7 +90,7 @@ dialog h2 { font-family: var(--font-heading); font-size: 1.4rem; overflow-wrap: 
 .wide-dialog form { max-width: none; gap: .85rem; overflow-wrap: anywhere }
 .wide-dialog h2 + .muted { margin-top: -.6rem }
 .wide-dialog footer { position: sticky; bottom: 0; margin: 0; padding-block: .85rem; background: var(--popover) }
-.wide-dialog footer label { margin-inline-end: auto }
+.wide-dialog footer label { flex: 1 1 18rem; align-self: center }
 .dialog-search { width: 100% }
 dialog:has(.dialog-search) { width: 36rem; margin-top: 12vh }
 dialog [role=listbox] { max-height: min(22rem, 50vh); overflow-y: auto }
