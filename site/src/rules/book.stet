@@ -62,7 +62,11 @@ pub fn Book.companies(self) -> List<CompanyId> {
 
 // Returns the company that a link to `id` opens.
 pub fn Book.open(self, id: CompanyId) -> CompanyId? {
-  claim if result is some(opened) { @stands(opened) } else { not @entered.has(id) }
+  claim if result is some(opened) {
+    opened == @survivor(id) and @stands(opened)
+  } else {
+    not @entered.has(id)
+  }
 
   if @entered.has(id) { @survivor(id) } else { none }
 }
