@@ -39,6 +39,12 @@ pub type Book {
     @entered.has(id) and @entered.has(@forwarding.survivor(id))
   }
   claim every _, record in @records { record.filing.fits(@forwarding) }
+  // The merges and the forwarding say the same, so a hidden company always has a merge to split.
+  claim every change in @changes {
+    if change is :merged(it) { @forwarding.keeper(it.absorbed) == it.kept }
+  }
+  // allow(slow-guard): the list of companies already goes through the changes for each of its rows.
+  claim every id, _ in @forwarding.trails { @changes.count(change => change.absorbs(id)) == 1 }
 
 pub Book is Json
 

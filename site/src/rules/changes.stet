@@ -13,6 +13,10 @@ pub data Merge { kept: CompanyId, absorbed: CompanyId, at: Moment, taken: List<F
 
 pub type Change = edited(Edit) | merged(Merge)
 
+pub fn Change.absorbs(self, company: CompanyId) -> Bool {
+  self is :merged(it) and it.absorbed == company
+}
+
 // Where a field's value comes from: an edit, or what was first entered for some company.
 pub type Source = typed(Text) | entered(CompanyId)
 

@@ -10,12 +10,19 @@ pub type Forwarding { pub readonly trails: Map<CompanyId, List<CompanyId>> = Map
   claim every _, trail in @trails {
     trail.size > 0 and every i in 0..trail.size { @trails.has(trail[i]) == (i < trail.size - 1) }
   }
+  // A company goes wherever the one that absorbed it goes.
+  claim every _, trail in @trails {
+    if @trails.get(trail[0]) is some(onward) { trail[1..] == onward }
+  }
 
 pub Forwarding is Json
 
 pub fn Forwarding.new() -> Forwarding { Forwarding {} }
 
 pub fn Forwarding.is_merged(self, id: CompanyId) -> Bool { @trails.has(id) }
+
+// Returns the company that absorbed `id`, which may have been merged into another since.
+pub fn Forwarding.keeper(self, id: CompanyId) -> CompanyId? { (try @trails.get(id))[0] }
 
 // Returns the company that `id` is part of today, which is itself unless it has been merged.
 pub fn Forwarding.survivor(self, id: CompanyId) -> CompanyId {
@@ -44,6 +51,10 @@ pub fn Forwarding.is_within(self, id: CompanyId, company: CompanyId) -> Bool {
 pub fn Forwarding.join(edit self, kept: CompanyId, absorbed: CompanyId) {
   proved require kept != absorbed and not @is_merged(kept) and not @is_merged(absorbed)
   claim every id: CompanyId { @is_merged(id) == (id == absorbed or old @is_merged(id)) }
+  claim every id: CompanyId {
+    @keeper(id) == if id == absorbed { some(kept) } else { old @keeper(id) }
+  }
+
   claim every id: CompanyId {
     @survivor(id) == if old @survivor(id) == absorbed { kept } else { old @survivor(id) }
   }
@@ -74,6 +85,7 @@ pub fn Forwarding.join(edit self, kept: CompanyId, absorbed: CompanyId) {
 // Makes `leaving` stand by itself again, with everything that had been merged into it.
 pub fn Forwarding.cut(edit self, leaving: CompanyId) {
   claim every id: CompanyId { @is_merged(id) == (id != leaving and old @is_merged(id)) }
+  claim every id: CompanyId { id == leaving or @keeper(id) == old @keeper(id) }
   claim every id: CompanyId {
     @survivor(id) == if old @is_within(id, leaving) { leaving } else { old @survivor(id) }
   }

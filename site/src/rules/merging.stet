@@ -37,5 +37,10 @@ pub fn Book.merge(edit self, kept: CompanyId, absorbed: CompanyId, taken: [Field
 
 // The merges that haven't been split, oldest first.
 pub fn Book.merges(self) -> List<Merge> {
+  // Every hidden company is on the list, and every merge on the list is one that `split` accepts.
+  claim every id: CompanyId {
+    @forwarding.is_merged(id) == any it in result { it.absorbed == id }
+  }
+
   @changes.filter_map(change => if change is :merged(merge) { some(merge) } else { none })
 }

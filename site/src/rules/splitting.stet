@@ -89,6 +89,10 @@ fn refile_changes(
   answers: Answers,
   before: Forwarding,
 ) -> List<Change> {
+  claim every id: CompanyId {
+    id == leaving or result.count(it => it.absorbs(id)) == changes.count(it => it.absorbs(id))
+  }
+
   changes.filter_map(change => match change {
     :merged(it) => if it.absorbed == leaving { none } else { some(change) }
     :edited(it) => some(Change.edited(Edit {

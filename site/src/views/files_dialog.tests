@@ -58,6 +58,21 @@ test "the wrong kind of file changes nothing, and says why" {
   expect tab.stored(:unsent, "book") is none
 }
 
+test "a backup that hides a company behind no merge isn't restored" {
+  tab = open_tab("/merges")
+  tab.click("Import and backup")
+  entered = `"entered":[[1,{"name":"Acme"}],[2,{"name":"Birch"}]],"next_id":3`
+  forwarded = `"changes":[],"forwarding":{"trails":[[2,[1]]]}`
+  choose_file(tab, ".json", "\{\"customer_book\":\{{entered},{forwarded}\}\}")
+  expect tab.is_visible("That file isn’t a backup of a customer book.")
+  expect tab.stored(:unsent, "book") is none
+
+  // It's only the forwarding that's wrong with it.
+  choose_file(tab, ".json", "\{\"customer_book\":\{{entered}\}\}")
+  tab.click("Replace")
+  expect tab.texts(css(".row-link")) == ["Acme", "Birch"]
+}
+
 test "a saved book that can't be read isn't passed over in silence" {
   tab = open_tab("/duplicates")
   tab.store(:unsent, "book", "damaged")
