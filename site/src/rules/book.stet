@@ -3,7 +3,7 @@
 import json { Json }
 import ./changes { Change, Edit, Merge, find_source }
 import ./details { CompanyId, Details, Field }
-import ./filing { Filing, Side }
+import ./filing { Filing, Side, fits_after_split }
 import ./forwarding { Forwarding }
 import ./records { Content, RecordId }
 
@@ -33,12 +33,22 @@ pub type Book {
 }
   claim every id, _ in @entered { Int(id) < @next_id }
   claim every id, _ in @records { Int(id) < @next_id }
+  // A new company inherits no mark or edit, and an answer about an edit isn't also about a record.
+  claim every pair in @different { Int(pair.0) < @next_id and Int(pair.1) < @next_id }
+  claim every change in @changes {
+    if change is :edited(it) {
+      Int(it.filing.home) < @next_id and Int(it.id) < @next_id and not @records.has(it.id)
+    }
+  }
   // Every record and every link leads to a company that's in the book.
   claim every _, record in @records { @entered.has(record.filing.home) }
   claim every id, _ in @forwarding.trails {
     @entered.has(id) and @entered.has(@forwarding.survivor(id))
   }
   claim every _, record in @records { record.filing.fits(@forwarding) }
+  claim every change in @changes {
+    if change is :edited(it) { it.filing.fits(@forwarding) }
+  }
   // The merges and the forwarding say the same, so a hidden company always has a merge to split.
   claim every change in @changes {
     if change is :merged(it) { @forwarding.keeper(it.absorbed) == it.kept }

@@ -47,6 +47,13 @@ pub fn Forwarding.is_within(self, id: CompanyId, company: CompanyId) -> Bool {
   id == company or (@trails.get(id) is some(trail) and trail.has(company))
 }
 
+// A merged company is within whatever its keeper is within.
+pub proof fn follows_its_keeper(forwarding: Forwarding, id: CompanyId, company: CompanyId) {
+  claim if forwarding.keeper(id) is some(keeper) {
+    forwarding.is_within(id, company) == (id == company or forwarding.is_within(keeper, company))
+  }
+}
+
 // Forwards `absorbed`, and everything that had been merged into it, to `kept`.
 pub fn Forwarding.join(edit self, kept: CompanyId, absorbed: CompanyId) {
   proved require kept != absorbed and not @is_merged(kept) and not @is_merged(absorbed)

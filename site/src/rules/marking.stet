@@ -10,11 +10,18 @@ pub fn Book.mark_different(edit self, first: CompanyId, second: CompanyId) {
 
   if first == second or not @stands(first) or not @stands(second) { fail Refusal.not_separate }
   pairs = @entries_of(first).flat_map(one => @entries_of(second).map(other => (one, other)))
+  prove every pair in pairs { @survivor(pair.0) == first and @survivor(pair.1) == second }
+  prove every pair in pairs { @entered.has(pair.0) and @entered.has(pair.1) }
+  prove every pair in pairs { Int(pair.0) < @next_id and Int(pair.1) < @next_id }
   @different += pairs.filter(pair => not @different.has(pair))
 }
 
 // A company, and then those that have been merged into it.
 pub fn Book.entries_of(self, company: CompanyId) -> List<CompanyId> {
+  claim every id: CompanyId {
+    result.has(id) == (id == company or @survivor(id) == company)
+  }
+
   [company] + @forwarding.merged_into(company)
 }
 

@@ -39,6 +39,26 @@ pub fn Book.split(edit self, leaving: CompanyId, answers: Answers) {
   @records = refile_records(@records, leaving, answers, @forwarding)
   @changes = refile_changes(@changes, leaving, answers, @forwarding)
   @forwarding.cut(leaving)
+
+  prove every id, record in @records { record.filing.fits(@forwarding) } by {
+    fits_after_split(
+      before.records[id].filing,
+      leaving,
+      answers.get(id),
+      before.forwarding,
+      @forwarding,
+    )
+  }
+
+  prove every change in before.changes {
+    if change is :edited(it) {
+      it.filing.after_split(leaving, answers.get(it.id), before.forwarding).fits(@forwarding)
+    }
+  } by {
+    if change is :edited(it) {
+      fits_after_split(it.filing, leaving, answers.get(it.id), before.forwarding, @forwarding)
+    }
+  }
 }
 
 // The records that were added while `leaving` was part of their company.

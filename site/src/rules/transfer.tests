@@ -55,6 +55,24 @@ test "a backup is refused if its merges and its forwarding disagree" {
   expect read_backup(old_backup.replace(sound, damaged)) is none
 }
 
+test "a backup is refused if a split would hand out a stranger's record or edit" {
+  opening = each(`[6,{"filing":{"home":`, `"id":7,"filing":{"home":`)
+
+  // Birch was never part of Dune (4), and is only part of Cedar (3) by way of Acme.
+  expect read_backup(old_backup.replace("{opening}1", "{opening}{each(2, 3, 4)}")) is none
+}
+
+test "a backup is refused if it has an id that's a record's, or is still to be given out" {
+  (sound, damaged) = each(
+    (`"id":7`, `"id":6`),
+    (`"id":7`, `"id":8`),
+    (`"id":7,"filing":{"home":1,"shared_with":[2]}`, `"id":7,"filing":{"home":8}`),
+    ("[4,1]", "[4,8]"),
+    ("[4,1]", "[8,1]"),
+  )
+  expect read_backup(old_backup.replace(sound, damaged)) is none
+}
+
 test "a sheet's columns are found by name, and rows with no name are counted" {
   sheet = read_sheet(
     "\u{feff}PHONE,Size,Company\r\n555-0142,9,\" Acme, Inc.\"\r\n\r\n,,\r\n555-0143,2,\r\n"
