@@ -18,6 +18,10 @@ pub fn Suggestion.other_than(self, company: CompanyId) -> CompanyId {
 // Merged entries are compared too, since a name or a number that lost in a merge can still give a
 // third entry away.
 pub fn entries_to_compare(book: Book) -> List<(CompanyId, Details)> {
+  claim every id, _ in book.entered {
+    any entry in result { entry.0 == id }
+  }
+
   book.entered.map((id, _) => (id, book.details(id)))
 }
 
@@ -31,6 +35,13 @@ pub fn suggest(book: Book, found: [Match]) -> List<Suggestion> {
       (one, other) = (book.survivor(pair.0), book.survivor(pair.1))
       (it.first, it.second) != (one, other) and (it.first, it.second) != (other, one)
     }
+  }
+
+  // The reasons that are given for a pair are about that pair.
+  claim every it in result {
+    found.has(it.evidence)
+      and it.first == book.survivor(it.evidence.first)
+      and it.second == book.survivor(it.evidence.second)
   }
 
   // Nothing else is held back.
@@ -59,10 +70,19 @@ fn is_open_question(book: Book, first: CompanyId, second: CompanyId) -> Bool {
 }
 
 spec fn has_pair(suggestions: [Suggestion], first: CompanyId, second: CompanyId) -> Bool {
-  any it in suggestions { it.involves(first) and it.involves(second) }
+  any it in suggestions {
+    (it.first, it.second) == (first, second) or (it.first, it.second) == (second, first)
+  }
 }
 
+// This shares no helper with `suggest`, so one that held too much back couldn't excuse itself.
 spec fn is_covered(book: Book, suggestions: [Suggestion], found: Match) -> Bool {
   (first, second) = (book.survivor(found.first), book.survivor(found.second))
-  not is_open_question(book, first, second) or has_pair(suggestions, first, second)
+  is_marked = any pair in book.different {
+    today = (book.survivor(pair.0), book.survivor(pair.1))
+    today == (first, second) or today == (second, first)
+  }
+
+  are_separate = first != second and book.entered.has(first) and book.entered.has(second)
+  is_marked or not are_separate or has_pair(suggestions, first, second)
 }

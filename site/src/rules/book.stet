@@ -55,6 +55,10 @@ pub type Book {
   }
   // allow(slow-guard): the list of companies already goes through the changes for each of its rows.
   claim every id, _ in @forwarding.trails { @changes.count(change => change.absorbs(id)) == 1 }
+  // No change takes a mark back, including one that's added later.
+  claim every method {
+    every pair in old @different { @different.has(pair) }
+  }
 
 pub Book is Json
 

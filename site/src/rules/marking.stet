@@ -8,12 +8,46 @@ pub fn Book.mark_different(edit self, first: CompanyId, second: CompanyId) {
   claim every pair in old @different { @different.has(pair) }
   claim identical(self, Book { ..old self, different: @different })
 
+  // Every entry of one is marked against every entry of the other, and nothing else is.
+  claim if succeeds {
+    every one: CompanyId {
+      every other: CompanyId {
+        if @survivor(one) == first and @survivor(other) == second { @different.has((one, other)) }
+      }
+    }
+  }
+
+  claim every pair in @different {
+    (old @different).has(pair)
+      or (succeeds and @survivor(pair.0) == first and @survivor(pair.1) == second)
+  }
+
   if first == second or not @stands(first) or not @stands(second) { fail Refusal.not_separate }
-  pairs = @entries_of(first).flat_map(one => @entries_of(second).map(other => (one, other)))
+  (firsts, seconds) = (@entries_of(first), @entries_of(second))
+  pairs = pair_up(firsts, seconds)
   prove every pair in pairs { @survivor(pair.0) == first and @survivor(pair.1) == second }
   prove every pair in pairs { @entered.has(pair.0) and @entered.has(pair.1) }
   prove every pair in pairs { Int(pair.0) < @next_id and Int(pair.1) < @next_id }
+  prove every one: CompanyId {
+    every other: CompanyId {
+      if @survivor(one) == first and @survivor(other) == second { pairs.has((one, other)) }
+    }
+  } by {
+    prove firsts.has(one) and seconds.has(other)
+  }
+
   @different += pairs.filter(pair => not @different.has(pair))
+  prove every pair in pairs { @different.has(pair) }
+}
+
+fn pair_up(firsts: [CompanyId], seconds: [CompanyId]) -> List<(CompanyId, CompanyId)> {
+  claim every one in firsts {
+    every other in seconds { result.has((one, other)) }
+  }
+
+  claim every pair in result { firsts.has(pair.0) and seconds.has(pair.1) }
+
+  firsts.flat_map(one => seconds.map(other => (one, other)))
 }
 
 // A company, and then those that have been merged into it.
@@ -35,6 +69,10 @@ pub fn Book.are_different(self, first: CompanyId, second: CompanyId) -> Bool {
 
 // The marked pairs as they stand today, each once.
 pub fn Book.different_pairs(self) -> List<(CompanyId, CompanyId)> {
+  claim every pair in result {
+    pair.0 != pair.1 and @stands(pair.0) and @stands(pair.1) and @are_different(pair.0, pair.1)
+  }
+
   var pairs = List<(CompanyId, CompanyId)>()
   for (one, other) in @different {
     first = @open(one) else continue

@@ -29,3 +29,15 @@ test "a mark outlasts a merge of the pair itself" {
   book.split(acme, Map())
   expect book.are_different(acme, birch)
 }
+
+test "a mark on two merged companies covers each entry of both, and no pair within either" {
+  var (book, acme, birch) = two_companies()
+  cedar = book.add_company(Details { name: "Cedar" })
+  dune = book.add_company(Details { name: "Dune" })
+  book.merge(acme, birch, [], now)
+  book.merge(cedar, dune, [], now)
+  book.mark_different(acme, cedar)
+  book.split(birch, Map())
+  book.split(dune, Map())
+  expect book.different_pairs() == [(acme, cedar), (acme, dune), (birch, cedar), (birch, dune)]
+}

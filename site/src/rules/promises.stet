@@ -1,5 +1,7 @@
 // What the book promises over weeks of use. The claims in book.stet are each about one change, and
 // those here are about any number of changes in any order. The page doesn't run this file.
+import ../matching/matches { Match }
+import ../matching/suggestions { Suggestion, suggest }
 import ./book { Answers, Book }
 import ./details { CompanyId, Details, Field }
 import ./records { Content, RecordId }
@@ -49,6 +51,32 @@ pub fn marks_are_kept(edit book: Book, first: CompanyId, second: CompanyId, step
 
     take_step(edit book, step)
   }
+}
+
+// Once two companies are marked, no entry of one is suggested with any entry of the other, wherever
+// merges and splits take them, and whatever the matcher has found.
+pub fn marked_entries_are_never_suggested(
+  edit book: Book,
+  one: CompanyId,
+  other: CompanyId,
+  steps: [Step],
+  found: [Match],
+) -> List<Suggestion> {
+  claim if succeeds {
+    every it in result {
+      (first, second) = (book.survivor(one), book.survivor(other))
+      (it.first, it.second) != (first, second) and (it.first, it.second) != (second, first)
+    }
+  }
+
+  book.mark_different(book.survivor(one), book.survivor(other))
+  for step in steps {
+    invariant book.different.has((one, other))
+
+    take_step(edit book, step)
+  }
+
+  suggest(book, found)
 }
 
 // A record that's added to a company with no merges is with that company whenever it stands by
