@@ -3,8 +3,10 @@
 import ../matching/matches { Match }
 import ../matching/suggestions { Suggestion, suggest }
 import ./book { Answers, Book }
+import ./changes { Merge }
 import ./details { CompanyId, Details, Field }
 import ./records { Content, RecordId }
+import ./split_plan { carry_out, questions_for }
 
 // There's a case for each method that changes a Book.
 pub type Step =
@@ -147,4 +149,18 @@ pub fn a_split_undoes_its_merge(
   // The record's filing never changed, so it's enough to see where its home forwards to.
   prove if book.records.get(id) is some(record) { record.filing == filing }
   prove book.survivor(filing.home) == book.survivor(first_owner)
+}
+
+// Whichever merge is picked from the list, answering the dialog's questions is enough to split it.
+pub fn any_merge_can_be_split(
+  edit book: Book,
+  merge: Merge,
+  answers: Answers,
+  marks_different: Bool,
+) {
+  require book.merges().has(merge)
+  require every it in questions_for(book, merge.absorbed) { answers.has(it.id) }
+  claim succeeds and book.stands(merge.absorbed)
+
+  carry_out(edit book, merge.absorbed, answers, marks_different)
 }

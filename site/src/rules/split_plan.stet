@@ -1,4 +1,4 @@
-// What the split dialog asks, and what it shows of the outcome.
+// What the split dialog asks, what it shows of the outcome, and what its button does.
 import ./book { Answers, Book }
 import ./changes { Edit }
 import ./details { CompanyId, Details }
@@ -11,6 +11,26 @@ pub data Question { key id: RecordId, at: Moment, subject: Subject }
 
 // Returns everything that's newer than the merge, in the order that it was added.
 pub fn questions_for(book: Book, leaving: CompanyId) -> List<Question> {
+  claim every id, record in book.records {
+    if record.filing.is_newer_than_merge(leaving) {
+      any it in result { it.id == id }
+    }
+  }
+
+  claim every newer in book.newer_edits(leaving) {
+    any it in result { it.id == newer.id }
+  }
+
+  // Nothing older is asked about, and each question shows what its answer will move.
+  claim every it in result {
+    match it.subject {
+      :record(content) => book.records.get(it.id) is some(record)
+        and record.content == content
+        and record.filing.is_newer_than_merge(leaving)
+      :edited(newer) => newer.id == it.id and book.newer_edits(leaving).has(newer)
+    }
+  }
+
   var questions = book.newer_records(leaving)
     .map((id, it) => Question { id, at: it.added, subject: :record(it.content) })
   questions += book.newer_edits(leaving)
@@ -29,4 +49,23 @@ pub fn preview(book: Book, leaving: CompanyId, answers: Answers, side: Side) -> 
   trial.split(leaving, completed) catch _ { return none }
   id = if side == :stays { book.survivor(leaving) } else { leaving }
   Preview { details: trial.details(id), records: describe_records(trial.attached(id).values()) }
+}
+
+pub fn carry_out(edit book: Book, leaving: CompanyId, answers: Answers, marks_different: Bool) {
+  spec before = old book
+  claim succeeds == (before.forwarding.is_merged(leaving) and before.is_answered(leaving, answers))
+  claim if succeeds { book.stands(leaving) }
+
+  // The mark is on the two companies that the split leaves, and only if it was asked for.
+  claim if succeeds and marks_different { book.different.has((before.survivor(leaving), leaving)) }
+  claim every pair in book.different {
+    before.different.has(pair)
+      or (marks_different
+        and book.survivor(pair.0) == before.survivor(leaving)
+        and book.survivor(pair.1) == leaving)
+  }
+
+  staying = book.survivor(leaving)
+  book.split(leaving, answers)
+  if marks_different { book.mark_different(staying, leaving) }
 }

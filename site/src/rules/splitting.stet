@@ -67,6 +67,10 @@ pub fn Book.newer_records(self, leaving: CompanyId) -> Map<RecordId, Record> {
 }
 
 pub fn Book.newer_edits(self, leaving: CompanyId) -> List<Edit> {
+  claim every it: Edit {
+    result.has(it) == (@changes.has(:edited(it)) and it.filing.is_newer_than_merge(leaving))
+  }
+
   @edits().filter(it => it.filing.is_newer_than_merge(leaving))
 }
 

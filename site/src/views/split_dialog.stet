@@ -4,7 +4,7 @@ import widgets/relative_time { RelativeTime }
 import ../rules/book { Answers }
 import ../rules/details { CompanyId, Details, Field }
 import ../rules/filing { Side }
-import ../rules/split_plan { Preview, Question, Subject, preview, questions_for }
+import ../rules/split_plan { Preview, Question, Subject, carry_out, preview, questions_for }
 import ../store
 import ./dialogs { FormDialog }
 import ./parts { dotted, money }
@@ -155,9 +155,7 @@ fn describe(subject: Subject) -> (Text, Text) {
 
 fn split(leaving: CompanyId, answers: Answers, marks_different: Bool) {
   done = store.change("Split off {store.book.name(leaving)}", book => {
-    staying = book.survivor(leaving)
-    book.split(leaving, answers)
-    if marks_different { book.mark_different(staying, leaving) }
+    carry_out(edit book, leaving, answers, marks_different)
   })
 
   if done is not none { dialogs.close() }

@@ -1,4 +1,7 @@
+import json
 import test_tabs { BrowserTab, css, open_tab, role, wait }
+import ../rules/details { Details }
+import ../rules/helpers { now, two_companies }
 
 with test_tabs
 
@@ -66,6 +69,25 @@ test "a merge is split three weeks later, from under another one" {
   later.click("Kestrel Freight, Inc.")
   expect later.texts(css("[role=tab]")) == ["Contacts (2)", "Deals (2)", "Notes (2)"]
   expect later.texts(css(".merged div")) == ["Kestrel was merged in 3 weeks ago"]
+}
+
+test "a split from under a later merge marks the two companies that the dialog shows" {
+  var (book, acme, birch) = two_companies()
+  cedar = book.add_company(Details { name: "Cedar", phone: "555-0142" })
+  book.edit_field(birch, :phone, "555-0142", now)
+  book.merge(acme, birch, [], now)
+  book.merge(cedar, acme, [], now)
+  tab = open_tab("/merges")
+  tab.store(:unsent, "book", json.encode(book))
+  expect tab.texts(css("td a")) == ["Cedar", "Cedar"]
+  tab.click("Split off Birch")
+  expect tab.texts(css(".side-card strong")) == ["Cedar", "Birch"]
+  is_marked = each(true, false)
+  if not is_marked { tab.click("Never suggest these two as duplicates again") }
+  tab.click("Split companies")
+  tab.visit("/duplicates")
+  expect tab.texts(css(".marked li")).join("|") == if is_marked { "Cedar isn’t Birch" } else { "" }
+  expect tab.texts(css(".pair .named a")).join("|") == if is_marked { "" } else { "Birch|Cedar" }
 }
 
 test "a note that another tab adds during a split is asked about too" {
