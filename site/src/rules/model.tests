@@ -1,19 +1,61 @@
 // Compares the book with a plain model, which really moves records at a merge and keeps lists of
-// what to move back. The book does neither.
+// what to move back. It finds values by overwriting them, oldest first. The book does none of that.
+import random
+import ../matching/matches { Match }
+import ../matching/suggestions { suggest }
 import ./book { Answers, Book }
-import ./details { CompanyId, Details }
+import ./details { CompanyId, Details, Field }
 import ./helpers { now }
 import ./records { RecordId }
+import ./split_plan { carry_out, preview, questions_for }
+import ./transfer { read_backup, write_backup }
 
 // With only five companies, random steps often merge a merged one.
 type Pick = Int where 0 <= it < 5
-type Step = add_note(Pick) | merge(Pick, Pick, takes_name: Bool) | split(Pick, coin_flips: u8)
+
+type Step =
+  | add_note(Pick)
+  | delete_note(Pick)
+  | edit_field(Pick, is_phone: Bool)
+  | mark(Pick, Pick)
+  | merge(Pick, Pick, coin_flips: u8)
+  | split(Pick, coin_flips: u8, marks_different: Bool)
 
 type PlainMerge { kept: CompanyId, brought: List<RecordId>, newer: List<RecordId> = [] }
-type Model { owners: Map<RecordId, CompanyId> = Map(), merges: Map<CompanyId, PlainMerge> = Map() }
+
+// A value that's typed into a company's field, or copied there by a merge.
+type Origin = typed(RecordId, Text) | copied_from(CompanyId)
+type Write { company: CompanyId, field: Field, origin: Origin }
+
+type Model {
+  // Edits have owners too, and move as the notes do.
+  owners: Map<RecordId, CompanyId> = Map(),
+  notes: List<RecordId> = [],
+  writes: List<Write> = [],
+  merges: Map<CompanyId, PlainMerge> = Map(),
+  marks: Set<(CompanyId, CompanyId)> = Set(),
+  entered: Map<CompanyId, Details> = Map(),
+}
 
 fn Model.survivor(self, id: CompanyId) -> CompanyId {
   if @merges.get(id) is some(merge) { @survivor(merge.kept) } else { id }
+}
+
+fn Model.value(self, company: CompanyId, field: Field) -> Text {
+  var values = Map<CompanyId, Text>()
+  for id, first in @entered { values[id] = first.get(field) }
+  for write in @writes.filter(it => it.field == field) {
+    values[write.company] = match write.origin {
+      :typed(_, text) => text
+      :copied_from(other) => values[other]
+    }
+  }
+
+  values[company]
+}
+
+fn Model.details(self, company: CompanyId) -> Details {
+  Details.from(field => @value(company, field))
 }
 
 fn Model.add(edit self, record: RecordId, company: CompanyId) {
@@ -23,57 +65,183 @@ fn Model.add(edit self, record: RecordId, company: CompanyId) {
   }
 }
 
-fn Model.merge(edit self, kept: CompanyId, absorbed: CompanyId) {
+fn Model.forget(edit self, record: RecordId) {
+  @owners.swap_remove(record)
+  @notes.retain(id => id != record)
+  @writes.retain(write => not (write.origin is :typed(id, _) and id == record))
+  for absorbed in @merges.keys() {
+    @merges[absorbed].brought.retain(id => id != record)
+    @merges[absorbed].newer.retain(id => id != record)
+  }
+}
+
+// An earlier edit of the field is forgotten, unless a merge has come between the two.
+fn Model.edit_field(edit self, id: RecordId, company: CompanyId, field: Field, text: Str) {
+  merges = @merges.filter((absorbed, _) => @survivor(absorbed) == company).values()
+  for write in @writes.filter(it => it.company == company and it.field == field) {
+    if write.origin is :typed(earlier, _) and merges.all(merge => merge.newer.has(earlier)) {
+      @forget(earlier)
+    }
+  }
+
+  @add(id, company)
+  @writes.push(Write { company, field, origin: :typed(id, text) })
+}
+
+fn Model.mark(edit self, first: CompanyId, second: CompanyId) {
+  for one in @entered.keys() {
+    for other in @entered.keys() {
+      if @survivor(one) == first and @survivor(other) == second { @marks.add((one, other)) }
+    }
+  }
+}
+
+fn Model.merge(edit self, kept: CompanyId, absorbed: CompanyId, taken: [Field]) {
   brought = @owners.keys().filter(record => @owners[record] == absorbed)
   for record in brought { @owners[record] = kept }
   @merges[absorbed] = PlainMerge { kept, brought }
+  for field in taken {
+    @writes.push(Write { company: kept, field, origin: :copied_from(absorbed) })
+  }
 }
 
 fn Model.split(edit self, leaving: CompanyId, answers: Answers) {
   merge = @merges.swap_remove(leaving) else panic("only a merged company is split")
-  moving = merge.brought + merge.newer.filter(record => answers[record] == :leaves)
+  sent = merge.newer.filter(record => answers[record] == :leaves)
+  moving = merge.brought + sent
   for record in moving { @owners[record] = leaving }
   for absorbed in @merges.keys() {
     goes = @survivor(absorbed) == leaving
     @merges[absorbed].brought.retain(record => moving.has(record) == goes)
     @merges[absorbed].newer.retain(record => moving.has(record) == goes)
   }
+
+  @writes.retain(write => write.origin != :copied_from(leaving))
+  for edit write in @writes {
+    if write.origin is :typed(id, _) and sent.has(id) { write.company = leaving }
+  }
 }
 
-test "any run of notes, merges and splits agrees with the model" (steps: List<Step>) {
-  var book = Book(), model = Model {}
-  ids = ["A", "B", "C", "D", "E"].map(name => book.add_company(Details { name }))
-  for step in steps {
-    match step {
-      :add_note(pick) =>
-        model.add(book.add_record(ids[pick], :note(""), now), model.survivor(ids[pick]))
-      :merge(one, other, takes_name) => {
-        (kept, absorbed) = (model.survivor(ids[one]), model.survivor(ids[other]))
-        if kept == absorbed { continue }
-        book.merge(kept, absorbed, if takes_name { [:name] } else { [] }, now)
-        model.merge(kept, absorbed)
-      }
-      :split(pick, coin_flips) => {
-        newer = copy (model.merges.get(ids[pick]) else continue).newer
-        expect book.newer_records(ids[pick]).keys() == newer
-        var answers: Answers = Map()
-        for i, id in newer {
-          answers[id] = if (coin_flips >> (i % 8)) & 1 == 1 { :leaves } else { :stays }
-        }
+fn is_heads(coin_flips: u8, at: Size) -> Bool { (coin_flips >> (at % 8)) & 1 == 1 }
 
-        book.split(ids[pick], answers)
-        model.split(ids[pick], answers)
-      }
+// `text` is different at each step, so a value can't be right by chance.
+fn take_step(edit book: Book, edit model: Model, step: Step, text: Str) {
+  ids = model.entered.keys()
+  match step {
+    :add_note(pick) => {
+      id = book.add_record(ids[pick], :note(text), now)
+      model.notes.push(id)
+      model.add(id, model.survivor(ids[pick]))
     }
+    :delete_note(pick) => {
+      id = model.notes.get(pick) else return
+      book.remove_record(id)
+      model.forget(id)
+    }
+    :edit_field(pick, is_phone) => {
+      field: Field = if is_phone { :phone } else { :city }
+      book.edit_field(ids[pick], field, text, now)
+      made = book.edits().last() else panic("the edit wasn't recorded")
+      model.edit_field(made.id, model.survivor(ids[pick]), field, text)
+    }
+    :mark(one, other) => {
+      (first, second) = (model.survivor(ids[one]), model.survivor(ids[other]))
+      if first == second { return }
+      book.mark_different(first, second)
+      model.mark(first, second)
+    }
+    :merge(one, other, coin_flips) => {
+      (kept, absorbed) = (model.survivor(ids[one]), model.survivor(ids[other]))
+      if kept == absorbed { return }
+      taken = Field.all.filter(field => is_heads(coin_flips, Int(field)))
+      book.merge(kept, absorbed, taken, now)
+      model.merge(kept, absorbed, taken)
+    }
+    :split(pick, coin_flips, marks_different) =>
+      split_both(edit book, edit model, ids[pick], coin_flips, marks_different)
+  }
+}
 
-    expect book.records.values().map(record => book.owner(record)) == model.owners.values()
-    expect Set.of(book.merges().map(merge => merge.absorbed)) == Set.of(model.merges.keys())
-    for id in ids {
-      expect book.open(id) == model.survivor(id)
+fn split_both(
+  edit book: Book,
+  edit model: Model,
+  leaving: CompanyId,
+  coin_flips: u8,
+  marks_different: Bool,
+) {
+  newer = copy (model.merges.get(leaving) else return).newer
+  expect book.newer_records(leaving).keys().sorted_by(id => Int(id))
+    == newer.filter(id => model.notes.has(id))
+  expect questions_for(book, leaving).map(question => question.id) == newer
+  var answers: Answers = Map()
+  for i, id in newer {
+    answers[id] = if is_heads(coin_flips, i) { :leaves } else { :stays }
+  }
 
-      // No company goes by the name of one that isn't part of it.
-      named = ids.filter(other => book.entered[other].name == book.name(id))
-      expect model.survivor(named[0]) == model.survivor(id)
+  staying = model.survivor(leaving)
+  model.split(leaving, answers)
+  if marks_different { model.mark(staying, leaving) }
+  expect preview(book, leaving, answers, :stays)?.details == model.details(staying)
+  expect preview(book, leaving, answers, :leaves)?.details == model.details(leaving)
+  carry_out(edit book, leaving, answers, marks_different)
+}
+
+fn compare(book: Book, model: Model) {
+  expect Set.of(book.records.keys()) == Set.of(model.notes)
+  for id, record in book.records { expect book.owner(record) == model.owners[id] }
+  expect Set.of(book.merges().map(merge => merge.absorbed)) == Set.of(model.merges.keys())
+  ids = model.entered.keys()
+  for id in ids {
+    expect book.open(id) == model.survivor(id)
+    expect book.details(id) == model.details(id)
+
+    // No company goes by the name of one that isn't part of it.
+    named = ids.filter(other => book.entered[other].name == book.name(id))
+    expect model.survivor(named[0]) == model.survivor(id)
+  }
+
+  var marked = Set<(CompanyId, CompanyId)>()
+  for (one, other) in model.marks { marked.add((model.survivor(one), model.survivor(other))) }
+  for first in ids {
+    for second in ids {
+      (one, other) = (model.survivor(first), model.survivor(second))
+      is_settled = one == other or marked.has((one, other)) or marked.has((other, one))
+      expect suggest(book, [Match { first, second, reasons: [] }]).is_empty() == is_settled
     }
   }
+}
+
+fn run(steps: [Step]) {
+  var book = Book(), model = Model {}
+  for name in ["A", "B", "C", "D", "E"] {
+    first = Details.from(field => "{name}'s {field.name}")
+    model.entered[book.add_company(first)] = first
+  }
+
+  for at, step in steps {
+    take_step(edit book, edit model, step, "Step {at}")
+    compare(book, model)
+  }
+
+  expect read_backup(write_backup(book)) == book
+}
+
+test "any run of notes, edits, marks, merges and splits agrees with the model" (steps: List<Step>) {
+  run(steps)
+}
+
+// Generated lists are mostly too short to split a merge from under several others.
+test "a long run agrees with the model" (seed: u32) {
+  var dice = random.new(seed)
+  run(List.filled_by(60, _ => {
+    (one, other, coin_flips) = (dice.below(5), dice.below(5), u8(dice.below(256)))
+    match dice.below(20) {
+      0..=2 => Step.add_note(one)
+      3 => Step.delete_note(one)
+      4..=9 => Step.edit_field(one, other > 0)
+      10 => Step.mark(one, other)
+      11..=15 => Step.merge(one, other, coin_flips)
+      else => Step.split(one, coin_flips, other == 0)
+    }
+  }))
 }

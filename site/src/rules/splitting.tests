@@ -42,6 +42,19 @@ test "a field that was edited twice since the merge is asked about once" (side: 
   expect book.value(birch, :phone) == if side == :stays { "222" } else { "333" }
 }
 
+test "a phone that's corrected before a merge and again after it gets the first one back" (
+  side: Side,
+) {
+  var (book, acme, birch) = two_companies()
+  book.edit_field(acme, :phone, "112", now)
+  book.edit_field(birch, :phone, "223", now)
+  book.merge(acme, birch, [:phone], now)
+  book.edit_field(acme, :phone, "333", now)
+  book.split(birch, Map.of(book.newer_edits(birch), it => (it.id, side)))
+  expect book.value(acme, :phone) == if side == :stays { "333" } else { "112" }
+  expect book.value(birch, :phone) == if side == :stays { "223" } else { "333" }
+}
+
 test "an earlier merge is split from under a later one, and takes its values with it" {
   var (book, acme, birch) = two_companies()
   cedar = book.add_company(Details { name: "Cedar", phone: "333" })
