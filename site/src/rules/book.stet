@@ -1,15 +1,16 @@
 // The customer book. Its fields can only be changed here and in its parts, so the claims on it hold
 // whatever the page does.
 import json { Json }
-import ./changes { Change, Edit, Merge, find_source }
+import ./changes { Change, Edit, Merge, find_source, own_source, source_after }
 import ./details { CompanyId, Details, Field }
 import ./filing { Filing, Side, fits_after_split }
-import ./forwarding { Forwarding }
+import ./forwarding { Forwarding, follows_its_keeper }
 import ./records { Content, RecordId }
 
 part marking
 part merging
 part splitting
+part value_lemmas
 
 pub data Record { filing: Filing, added: Moment, content: Content }
 
@@ -131,6 +132,27 @@ pub fn Book.edit_field(edit self, company: CompanyId, field: Field, value: Str, 
   claim identical(@records, old @records) and identical(@forwarding, old @forwarding)
   claim if succeeds { @value(@survivor(company), field) == value }
 
+  // It's the only value that anyone sees change.
+  claim every other: CompanyId {
+    every shown: Field {
+      if @stands(other) and (other != @survivor(company) or shown != field) {
+        source_after(@changes, other, shown) == source_after(old @changes, other, shown)
+      }
+    }
+  }
+
+  // It erases nothing that a split would give back.
+  claim every leaving: CompanyId {
+    every entry: CompanyId {
+      every shown: Field {
+        if @forwarding.is_merged(leaving) and @survivor(entry) == @survivor(leaving) {
+          own_source(@changes, leaving, entry, shown)
+            == own_source(old @changes, leaving, entry, shown)
+        }
+      }
+    }
+  }
+
   home = @open(company) else fail Refusal.no_such_company
   filing = Filing.under(home, @forwarding)
 
@@ -138,6 +160,8 @@ pub fn Book.edit_field(edit self, company: CompanyId, field: Field, value: Str, 
   @changes.retain(
     change => not (change is :edited(it) and it.field == field and it.filing == filing)
   )
+  prove @changes == uncorrected(old @changes, filing, field)
+  proof a_correction_is_harmless(old @changes, @forwarding, filing, field)
   @changes.push(:edited(Edit { id: RecordId(@next_id), filing, at: now, field, value }))
   @next_id += 1
 }

@@ -32,6 +32,27 @@ pub spec fn source_after(changes: [Change], company: CompanyId, field: Field) ->
   }
 }
 
+// Where the value would come from without the merge that absorbed `leaving`, and without the edits
+// that were made under that merge. It's what a split has to give back.
+pub spec fn own_source(
+  changes: [Change],
+  leaving: CompanyId,
+  company: CompanyId,
+  field: Field,
+) -> Source {
+  latest = changes.last() else return :entered(company)
+  earlier = changes[..changes.size - 1]
+  match latest {
+    :edited(it)
+      if it.filing.home == company
+        and it.field == field
+        and not it.filing.is_newer_than_merge(leaving) => :typed(it.value)
+    :merged(it) if it.kept == company and it.taken.has(field) and it.absorbed != leaving =>
+      own_source(earlier, leaving, it.absorbed, field)
+    else => own_source(earlier, leaving, company, field)
+  }
+}
+
 pub fn find_source(changes: [Change], company: CompanyId, field: Field) -> Source {
   claim result == source_after(changes, company, field)
 

@@ -30,7 +30,17 @@ pub fn Book.merge(edit self, kept: CompanyId, absorbed: CompanyId, taken: [Field
     }
   }
 
+  // Both companies' own values are still there for a split to give back.
+  claim if succeeds {
+    every company: CompanyId {
+      every field: Field {
+        own_source(@changes, absorbed, company, field) == source_after(old @changes, company, field)
+      }
+    }
+  }
+
   if kept == absorbed or not @stands(kept) or not @stands(absorbed) { fail Refusal.not_separate }
+  proof all_is_its_own(@changes, absorbed)
   @forwarding.join(kept, absorbed)
   @changes.push(:merged(Merge { kept, absorbed, at: now, taken }))
 }

@@ -34,11 +34,46 @@ pub fn Book.split(edit self, leaving: CompanyId, answers: Answers) {
     }
   }
 
+  // A field gets its own value back, unless its side is given a newer edit of it.
+  claim if succeeds {
+    every company: CompanyId {
+      every field: Field {
+        if not gets_edit(
+          before.changes,
+          leaving,
+          answers,
+          before.forwarding.is_within(company, leaving),
+          field,
+        ) {
+          source_after(@changes, company, field)
+            == own_source(before.changes, leaving, company, field)
+        }
+      }
+    }
+  }
+
   if not @forwarding.is_merged(leaving) { fail Refusal.not_merged }
   if not @is_answered(leaving, answers) { fail Refusal.unanswered }
   @records = refile_records(@records, leaving, answers, @forwarding)
   @changes = refile_changes(@changes, leaving, answers, @forwarding)
   @forwarding.cut(leaving)
+
+  prove every company: CompanyId {
+    every field: Field {
+      if not gets_edit(
+        before.changes,
+        leaving,
+        answers,
+        before.forwarding.is_within(company, leaving),
+        field,
+      ) {
+        source_after(@changes, company, field)
+          == own_source(before.changes, leaving, company, field)
+      }
+    }
+  } by {
+    refiling_gives_back(before.changes, leaving, answers, before.forwarding, company, field)
+  }
 
   prove every id, record in @records { record.filing.fits(@forwarding) } by {
     fits_after_split(
@@ -58,6 +93,22 @@ pub fn Book.split(edit self, leaving: CompanyId, answers: Answers) {
     if change is :edited(it) {
       fits_after_split(it.filing, leaving, answers.get(it.id), before.forwarding, @forwarding)
     }
+  }
+}
+
+// Whether the answers give a newer edit of `field` to the side that leaves, or else to the other.
+pub spec fn gets_edit(
+  changes: [Change],
+  leaving: CompanyId,
+  answers: Answers,
+  is_leaving: Bool,
+  field: Field,
+) -> Bool {
+  any change in changes {
+    change is :edited(it)
+      and it.field == field
+      and it.filing.is_newer_than_merge(leaving)
+      and (answers.get(it.id) == :leaves) == is_leaving
   }
 }
 
@@ -113,15 +164,25 @@ fn refile_changes(
   answers: Answers,
   before: Forwarding,
 ) -> List<Change> {
+  claim result == all_refiled(changes, leaving, answers, before)
   claim every id: CompanyId {
     id == leaving or result.count(it => it.absorbs(id)) == changes.count(it => it.absorbs(id))
   }
 
-  changes.filter_map(change => match change {
+  changes.filter_map(change => refile_change(change, leaving, answers, before))
+}
+
+fn refile_change(
+  change: Change,
+  leaving: CompanyId,
+  answers: Answers,
+  before: Forwarding,
+) -> Change? {
+  match change {
     :merged(it) => if it.absorbed == leaving { none } else { some(change) }
     :edited(it) => some(Change.edited(Edit {
       ..it,
       filing: it.filing.after_split(leaving, answers.get(it.id), before),
     }))
-  })
+  }
 }

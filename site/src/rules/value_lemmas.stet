@@ -1,0 +1,106 @@
+part of book
+
+// The inductions behind the claims about field values. Each takes the latest change off the list.
+
+spec fn agree(changes: [Change], forwarding: Forwarding) -> Bool {
+  every change in changes {
+    match change {
+      :merged(it) => forwarding.keeper(it.absorbed) == it.kept
+      :edited(it) => it.filing.fits(forwarding)
+    }
+  }
+}
+
+proof fn all_is_its_own(changes: [Change], absorbed: CompanyId) {
+  require every change in changes {
+    not change.absorbs(absorbed)
+      and not (change is :edited(it) and it.filing.is_newer_than_merge(absorbed))
+  }
+
+  claim every company: CompanyId {
+    every field: Field {
+      own_source(changes, absorbed, company, field) == source_after(changes, company, field)
+    }
+  }
+
+  if changes.size > 0 { all_is_its_own(changes[..changes.size - 1], absorbed) }
+}
+
+spec fn uncorrected(changes: [Change], filing: Filing, field: Field) -> [Change] {
+  changes.filter(
+    change => not (change is :edited(it) and it.field == field and it.filing == filing)
+  )
+}
+
+proof fn a_correction_is_harmless(
+  changes: [Change],
+  forwarding: Forwarding,
+  filing: Filing,
+  field: Field,
+) {
+  require agree(changes, forwarding)
+
+  spec rest = uncorrected(changes, filing, field)
+  claim every company: CompanyId {
+    every shown: Field {
+      if forwarding.survivor(company) != forwarding.survivor(filing.home) or shown != field {
+        source_after(rest, company, shown) == source_after(changes, company, shown)
+      }
+    }
+  }
+
+  claim every leaving: CompanyId {
+    every company: CompanyId {
+      every shown: Field {
+        if forwarding.survivor(company) != forwarding.survivor(filing.home)
+            or filing.is_newer_than_merge(leaving) {
+          own_source(rest, leaving, company, shown) == own_source(changes, leaving, company, shown)
+        }
+      }
+    }
+  }
+
+  latest = changes.last() else return
+  earlier = changes[..changes.size - 1]
+  a_correction_is_harmless(earlier, forwarding, filing, field)
+  prove changes == earlier + [latest]
+  prove rest == uncorrected(earlier, filing, field) + uncorrected([latest], filing, field)
+  prove if latest is :merged(it) {
+    forwarding.survivor(it.absorbed) == forwarding.survivor(it.kept)
+  }
+}
+
+spec fn all_refiled(
+  changes: [Change],
+  leaving: CompanyId,
+  answers: Answers,
+  before: Forwarding,
+) -> [Change] {
+  changes.filter_map(change => refile_change(change, leaving, answers, before))
+}
+
+proof fn refiling_gives_back(
+  changes: [Change],
+  leaving: CompanyId,
+  answers: Answers,
+  before: Forwarding,
+  company: CompanyId,
+  field: Field,
+) {
+  require agree(changes, before)
+  require not gets_edit(changes, leaving, answers, before.is_within(company, leaving), field)
+  claim source_after(all_refiled(changes, leaving, answers, before), company, field)
+    == own_source(changes, leaving, company, field)
+
+  latest = changes.last() else return
+  earlier = changes[..changes.size - 1]
+  prove changes == earlier + [latest]
+  prove all_refiled(changes, leaving, answers, before)
+    == all_refiled(earlier, leaving, answers, before)
+      + all_refiled([latest], leaving, answers, before)
+  refiling_gives_back(earlier, leaving, answers, before, company, field)
+  if latest is :merged(it) and it.kept == company and it.absorbed != leaving {
+    follows_its_keeper(before, it.absorbed, leaving)
+    refiling_gives_back(earlier, leaving, answers, before, it.absorbed, field)
+  }
+}
