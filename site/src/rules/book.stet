@@ -56,10 +56,28 @@ pub type Book {
   }
   // allow(slow-guard): the list of companies already goes through the changes for each of its rows.
   claim every id, _ in @forwarding.trails { @changes.count(change => change.absorbs(id)) == 1 }
-  // No change takes a mark back, including one that's added later.
+  // The rest are about every change, including one that's added later. None takes a mark back.
   claim every method {
     every pair in old @different { @different.has(pair) }
   }
+  claim every method { @next_id >= old @next_id }
+  claim every method { succeeds or identical(self, old self) }
+  claim every method except [remove_company] {
+    every id, first in old @entered { @entered.get(id) == first }
+  }
+  claim every method except [remove_record] {
+    every id, _ in old @records { @records.has(id) }
+  }
+  claim every method except [rewrite_record, remove_record] {
+    every id, record in old @records { @records.get(id)?.content == record.content }
+  }
+  claim every method except [split] {
+    every id, record in @records {
+      if Int(id) < old @next_id { (old @records).get(id)?.filing == record.filing }
+    }
+  }
+  claim every method except [merge, split] { identical(@forwarding, old @forwarding) }
+  claim every method except [edit_field, merge, split] { identical(@changes, old @changes) }
 
 pub Book is Json
 
@@ -95,6 +113,8 @@ pub fn Book.open(self, id: CompanyId) -> CompanyId? {
 pub fn Book.owner(self, record: Record) -> CompanyId { @survivor(record.filing.home) }
 
 pub fn Book.attached(self, company: CompanyId) -> Map<RecordId, Record> {
+  claim every id, record in result { @records.get(id) == record and @owner(record) == company }
+
   @records.filter((_, record) => @owner(record) == company)
 }
 
@@ -129,6 +149,7 @@ pub fn Book.add_company(edit self, details: Details) -> CompanyId {
 }
 
 pub fn Book.edit_field(edit self, company: CompanyId, field: Field, value: Str, now: Moment) {
+  claim succeeds == @entered.has(company)
   claim identical(@records, old @records) and identical(@forwarding, old @forwarding)
   claim if succeeds { @value(@survivor(company), field) == value }
 
@@ -178,6 +199,14 @@ pub fn Book.can_remove_company(self, id: CompanyId) -> Bool {
 
 pub fn Book.remove_company(edit self, id: CompanyId) {
   claim identical(@records, old @records)
+  claim succeeds
+    == (old @stands(id)
+      and (every _, record in @records { @owner(record) != id })
+      and every merged, _ in @forwarding.trails { @survivor(merged) != id })
+  claim fails or not @entered.has(id)
+  claim every other: CompanyId {
+    other == id or @entered.get(other) == (old @entered).get(other)
+  }
 
   if not @entered.has(id) { fail Refusal.no_such_company }
   if not @can_remove_company(id) { fail Refusal.not_empty }
@@ -185,6 +214,7 @@ pub fn Book.remove_company(edit self, id: CompanyId) {
 }
 
 pub fn Book.add_record(edit self, company: CompanyId, content: Content, now: Moment) -> RecordId {
+  claim succeeds == @entered.has(company)
   claim every id, record in old @records { @records.get(id) == record }
   claim if succeeds {
     @records[result].content == content and @owner(@records[result]) == @survivor(company)
@@ -206,11 +236,18 @@ pub fn Book.add_record(edit self, company: CompanyId, content: Content, now: Mom
 }
 
 pub fn Book.rewrite_record(edit self, id: RecordId, content: Content) {
+  claim succeeds == (old @records).has(id)
+  claim if succeeds { @records.get(id) == Record { ..(old @records)[id], content } }
+  claim every other: RecordId {
+    other == id or @records.get(other) == (old @records).get(other)
+  }
+
   if not @records.has(id) { fail Refusal.no_such_record }
   @records[id].content = content
 }
 
 pub fn Book.remove_record(edit self, id: RecordId) {
+  claim succeeds == (old @records).has(id) and not @records.has(id)
   claim every other, record in old @records { other == id or @records.get(other) == record }
 
   if not @records.has(id) { fail Refusal.no_such_record }
