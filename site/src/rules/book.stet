@@ -163,16 +163,7 @@ pub fn Book.edit_field(edit self, company: CompanyId, field: Field, value: Str, 
   }
 
   // It erases nothing that a split would give back.
-  claim every leaving: CompanyId {
-    every entry: CompanyId {
-      every shown: Field {
-        if @forwarding.is_merged(leaving) and @survivor(entry) == @survivor(leaving) {
-          own_source(@changes, leaving, entry, shown)
-            == own_source(old @changes, leaving, entry, shown)
-        }
-      }
-    }
-  }
+  claim keeps_own_values(old self, self)
 
   home = @open(company) else fail Refusal.no_such_company
   filing = Filing.under(home, @forwarding)
@@ -185,6 +176,20 @@ pub fn Book.edit_field(edit self, company: CompanyId, field: Field, value: Str, 
   proof a_correction_is_harmless(old @changes, @forwarding, filing, field)
   @changes.push(:edited(Edit { id: RecordId(@next_id), filing, at: now, field, value }))
   @next_id += 1
+}
+
+pub spec fn keeps_own_values(before: Book, after: Book) -> Bool {
+  every leaving: CompanyId {
+    every entry: CompanyId {
+      every field: Field {
+        if before.forwarding.is_merged(leaving)
+            and before.survivor(entry) == before.survivor(leaving) {
+          own_source(after.changes, leaving, entry, field)
+            == own_source(before.changes, leaving, entry, field)
+        }
+      }
+    }
+  }
 }
 
 pub fn Book.edits(self) -> List<Edit> {

@@ -2,9 +2,10 @@
 // those here are about any number of changes in any order. The page doesn't run this file.
 import ../matching/matches { Match }
 import ../matching/suggestions { Suggestion, suggest }
-import ./book { Answers, Book }
-import ./changes { Merge }
+import ./book { Answers, Book, gets_edit, keeps_own_values, source_is_an_entry }
+import ./changes { Merge, own_source, source_after }
 import ./details { CompanyId, Details, Field }
+import ./filing { Side }
 import ./records { Content, RecordId }
 import ./split_plan { carry_out, questions_for }
 
@@ -21,6 +22,11 @@ pub type Step =
   | split(CompanyId, Answers)
 
 fn take_step(edit book: Book, step: Step) {
+  // Only a merge or a split changes the values that a split would give back.
+  claim if succeeds and step is not :merge(_, _, _, _) and step is not :split(_, _) {
+    keeps_own_values(old book, book)
+  }
+
   match step {
     :add_company(details) => _ = book.add_company(details)
     :edit_field(id, field, value, at) => book.edit_field(id, field, value, at)
@@ -163,4 +169,77 @@ pub fn any_merge_can_be_split(
   claim succeeds and book.stands(merge.absorbed)
 
   carry_out(edit book, merge.absorbed, answers, marks_different)
+}
+
+// After a merge, any further edits and merges, and then its split, each of the two companies has
+// the value that it had before the merge. That's unless it has taken the field in a later merge, or
+// its side is given a newer edit of the field, in which case this returns none.
+pub fn a_split_gives_values_back(
+  edit book: Book,
+  merge: Merge,
+  steps: [Step],
+  answers: Answers,
+  company: CompanyId,
+  field: Field,
+) -> Text? {
+  require company == merge.kept or company == merge.absorbed
+  require every step in steps {
+    step is not :split(_, _)
+      and not (step is :merge(kept, _, taken, _) and kept == company and taken.has(field))
+  }
+
+  claim if succeeds and result is some(value) { value == (old book).value(company, field) }
+
+  absorbed = merge.absorbed
+  spec source = source_after(book.changes, company, field)
+  proof source_is_an_entry(book.changes, book.forwarding, company, field)
+  book.merge(merge.kept, absorbed, merge.taken, merge.at)
+  for step in steps {
+    invariant book.forwarding.is_merged(absorbed)
+      and book.survivor(company) == book.survivor(absorbed)
+    invariant book.forwarding.is_within(company, absorbed) == (company == absorbed)
+    invariant own_source(book.changes, absorbed, company, field) == source
+
+    // The entry that the value comes from can't be deleted while it's part of a merge.
+    invariant if source is :entered(id) {
+      book.survivor(id) == book.survivor(absorbed)
+        and book.entered.get(id) == (old book).entered.get(id)
+    }
+
+    take_step(edit book, step)
+  }
+
+  side: Side = if company == absorbed { :leaves } else { :stays }
+  if book.changes.any(
+    change => change is :edited(it)
+      and it.filing.is_newer_than_merge(absorbed)
+      and it.field == field
+      and answers.get(it.id) == side
+  ) {
+    return none
+  }
+
+  spec before = book
+  book.split(absorbed, answers)
+  prove not gets_edit(before.changes, absorbed, answers, company == absorbed, field)
+  prove source_after(book.changes, company, field) == source
+  book.value(company, field)
+}
+
+// An edit that's made just before a split shows on the side that it's given to.
+pub fn an_edit_goes_where_it_is_told(
+  edit book: Book,
+  leaving: CompanyId,
+  field: Field,
+  value: Str,
+  now: Moment,
+  answers: Answers,
+) -> Text? {
+  claim if succeeds { result == value }
+
+  staying = book.survivor(leaving)
+  book.edit_field(staying, field, value, now)
+  :edited(made) = copy book.changes[book.changes.size - 1] else return none
+  book.split(leaving, answers)
+  book.value(if answers.get(made.id) == :leaves { leaving } else { staying }, field)
 }

@@ -34,6 +34,18 @@ pub fn Book.split(edit self, leaving: CompanyId, answers: Answers) {
     }
   }
 
+  // No edit is lost, and one that's newer goes where it's told too.
+  claim if succeeds {
+    every change in before.changes {
+      if change is :edited(it) {
+        @changes.has(:edited(Edit {
+          ..it,
+          filing: it.filing.after_split(leaving, answers.get(it.id), before.forwarding),
+        }))
+      }
+    }
+  }
+
   // A field gets its own value back, unless its side is given a newer edit of it.
   claim if succeeds {
     every company: CompanyId {

@@ -2,12 +2,33 @@ part of book
 
 // The inductions behind the claims about field values. Each takes the latest change off the list.
 
-spec fn agree(changes: [Change], forwarding: Forwarding) -> Bool {
+pub spec fn agree(changes: [Change], forwarding: Forwarding) -> Bool {
   every change in changes {
     match change {
       :merged(it) => forwarding.keeper(it.absorbed) == it.kept
       :edited(it) => it.filing.fits(forwarding)
     }
+  }
+}
+
+// A company's value never comes from an entry that isn't part of it.
+pub proof fn source_is_an_entry(
+  changes: [Change],
+  forwarding: Forwarding,
+  company: CompanyId,
+  field: Field,
+) {
+  require agree(changes, forwarding)
+  claim if source_after(changes, company, field) is :entered(id) {
+    forwarding.survivor(id) == forwarding.survivor(company)
+  }
+
+  latest = changes.last() else return
+  earlier = changes[..changes.size - 1]
+  source_is_an_entry(earlier, forwarding, company, field)
+  if latest is :merged(it) {
+    prove forwarding.survivor(it.absorbed) == forwarding.survivor(it.kept)
+    source_is_an_entry(earlier, forwarding, it.absorbed, field)
   }
 }
 
