@@ -33,6 +33,22 @@ pub fn Filing.fits(self, forwarding: Forwarding) -> Bool {
     )
 }
 
+pub proof fn is_shared_within_its_company(filing: Filing, forwarding: Forwarding, id: CompanyId) {
+  require filing.fits(forwarding) and filing.is_newer_than_merge(id)
+  claim forwarding.survivor(id) == forwarding.survivor(filing.home)
+  decreases forwarding.trails[id].size
+
+  if forwarding.keeper(id) is some(keeper) and keeper != filing.home {
+    is_shared_within_its_company(filing, forwarding, keeper)
+  }
+}
+
+// Whether it only names companies that `earlier` did.
+pub spec fn Filing.narrows(self, earlier: Filing) -> Bool {
+  (@home == earlier.home or earlier.shared_with.has(@home))
+    and every id in @shared_with { earlier.shared_with.has(id) }
+}
+
 // The filing once `leaving` has been split off. `before` is the forwarding from before the split,
 // and `answer` only counts for something that's newer than the merge.
 pub fn Filing.after_split(self, leaving: CompanyId, answer: Side?, before: Forwarding) -> Filing {

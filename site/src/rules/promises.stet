@@ -5,7 +5,7 @@ import ../matching/suggestions { Suggestion, suggest }
 import ./book { Answers, Book, gets_edit, keeps_own_values, source_is_an_entry }
 import ./changes { Merge, own_source, source_after }
 import ./details { CompanyId, Details, Field }
-import ./filing { Side }
+import ./filing { Side, is_shared_within_its_company }
 import ./records { Content, RecordId }
 import ./split_plan { carry_out, questions_for }
 
@@ -22,6 +22,21 @@ pub type Step =
   | split(CompanyId, Answers)
 
 fn take_step(edit book: Book, step: Step) {
+  claim every id: RecordId {
+    if (old book).has_issued(id) { book.has_issued(id) }
+  }
+
+  claim every id, record in book.records {
+    if (old book).has_issued(id) {
+      (old book).records.get(id) is some(earlier)
+        and if step is :split(_, _) {
+          record.filing.narrows(earlier.filing)
+        } else {
+          record.filing == earlier.filing
+        }
+    }
+  }
+
   // Only a merge or a split changes the values that a split would give back.
   claim if succeeds and step is not :merge(_, _, _, _) and step is not :split(_, _) {
     keeps_own_values(old book, book)
@@ -113,6 +128,28 @@ pub fn originals_come_home(
   }
 
   id
+}
+
+// Whatever is merged, split and answered, a record stays with an entry of the company that had it.
+pub fn no_stranger_gets_a_record(edit book: Book, steps: [Step], id: RecordId) {
+  require book.records.has(id)
+  claim if succeeds and book.records.get(id) is some(record) {
+    (old book).survivor(record.filing.home) == (old book).owner((old book).records[id])
+  }
+
+  spec filing = book.records[id].filing
+  prove every other in filing.shared_with {
+    book.survivor(other) == book.survivor(filing.home)
+  } by {
+    is_shared_within_its_company(filing, book.forwarding, other)
+  }
+
+  for step in steps {
+    invariant book.has_issued(id)
+    invariant if book.records.get(id) is some(record) { record.filing.narrows(filing) }
+
+    take_step(edit book, step)
+  }
 }
 
 // After a merge, any further edits and merges, and then its split, each record from before the
