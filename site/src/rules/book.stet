@@ -136,12 +136,16 @@ pub fn Book.value(self, company: CompanyId, field: Field) -> Text {
 pub fn Book.name(self, company: CompanyId) -> Text { @value(company, :name) }
 
 pub fn Book.details(self, company: CompanyId) -> Details {
+  claim every field: Field { result.get(field) == @value(company, field) }
+
   Details.from(field => @value(company, field))
 }
 
 pub fn Book.add_company(edit self, details: Details) -> CompanyId {
   claim not (old @entered).has(result) and @entered.get(result) == details
+  claim @stands(result) and every field: Field { @value(result, field) == details.get(field) }
 
+  proof nothing_has_changed(@changes, CompanyId(@next_id))
   id = CompanyId(@next_id)
   @next_id += 1
   @entered[id] = details

@@ -43,8 +43,15 @@ pub ContactRow is fields.Fields
 pub DealRow is fields.Fields
 
 pub fn company_rows(book: Book) -> List<CompanyRow> {
+  claim every id: CompanyId {
+    book.stands(id) == any row in result { row.id == id }
+  }
+
   var rows = Map.of(book.companies(), id => (id, empty_row(book, id)))
   for _, record in book.records {
+    invariant every id: CompanyId { rows.has(id) == book.stands(id) }
+    invariant every id, listed in rows { listed.id == id }
+
     edit row = rows[book.owner(record)]
     if record.content is :contact(_) { row.contacts += 1 }
     if record.content is :deal(deal) and deal.stage.is_open { row.pipeline += deal.amount }
@@ -77,6 +84,19 @@ pub fn aliases(book: Book, company: CompanyId) -> List<Text> {
 }
 
 pub fn contact_rows(book: Book) -> List<ContactRow> {
+  claim every id, record in book.records {
+    if record.content is :contact(_) {
+      any row in result { row.id == id }
+    }
+  }
+
+  claim every row in result {
+    book.records.get(row.id) is some(record)
+      and row.owner == book.owner(record)
+      and record.content is :contact(it)
+      and (row.name, row.role, row.email, row.phone) == (it.name, it.role, it.email, it.phone)
+  }
+
   book.records.filter_map((id, record) => {
     :contact(it) = record.content else return none
     owner = book.owner(record)
@@ -93,6 +113,20 @@ pub fn contact_rows(book: Book) -> List<ContactRow> {
 }
 
 pub fn deal_rows(book: Book) -> List<DealRow> {
+  claim every id, record in book.records {
+    if record.content is :deal(_) {
+      any row in result { row.id == id }
+    }
+  }
+
+  claim every row in result {
+    book.records.get(row.id) is some(record)
+      and row.owner == book.owner(record)
+      and record.content is :deal(it)
+      and (row.title, row.amount, row.stage, row.closes)
+        == (it.title, it.amount, it.stage, it.closes)
+  }
+
   book.records.filter_map((id, record) => {
     :deal(it) = record.content else return none
     owner = book.owner(record)
@@ -110,6 +144,18 @@ pub fn deal_rows(book: Book) -> List<DealRow> {
 
 // Returns the newest first.
 pub fn note_rows(book: Book, company: CompanyId) -> List<NoteRow> {
+  claim every id, record in book.records {
+    if record.content is :note(_) and book.owner(record) == company {
+      any row in result { row.id == id }
+    }
+  }
+
+  claim every row in result {
+    book.records.get(row.id) is some(record)
+      and book.owner(record) == company
+      and record.content == :note(row.text)
+  }
+
   notes: List<NoteRow> = book.attached(company).filter_map((id, record) => {
     :note(text) = record.content else return none
     NoteRow { id, added: record.added, text }

@@ -15,3 +15,13 @@ test "a merged company's row adds up both sides, and keeps the name that lost" {
   expect contact_rows(book).map(row => row.owner) == [acme]
   expect note_rows(book, acme).map(row => row.text) == ["Birch's", "Acme's"]
 }
+
+test "the notes of a merged company are listed by date, whichever side they came from" {
+  var (book, acme, birch) = two_companies()
+  _ = book.add_record(acme, :note("Third day"), now + 72h)
+  _ = book.add_record(birch, :note("Second day"), now + 48h)
+  _ = book.add_record(acme, :note("First day"), now + 24h)
+  book.merge(acme, birch, [], now)
+  expect note_rows(book, acme).map(row => row.text)
+    == ["Third day", "Second day", "First day", "Birch's", "Acme's"]
+}

@@ -32,6 +32,19 @@ pub proof fn source_is_an_entry(
   }
 }
 
+proof fn nothing_has_changed(changes: [Change], company: CompanyId) {
+  require every change in changes {
+    match change {
+      :merged(it) => it.kept != company
+      :edited(it) => it.filing.home != company
+    }
+  }
+
+  claim every field: Field { source_after(changes, company, field) == :entered(company) }
+
+  if changes.size > 0 { nothing_has_changed(changes[..changes.size - 1], company) }
+}
+
 proof fn all_is_its_own(changes: [Change], absorbed: CompanyId) {
   require every change in changes {
     not change.absorbs(absorbed)
