@@ -5,6 +5,7 @@ import router
 import widgets/dialog
 import widgets/toasts
 import widgets/tooltips
+import ./rules/book { Book }
 import ./store
 import ./views/commands
 import ./views/companies
@@ -13,6 +14,9 @@ import ./views/deals
 import ./views/dialogs
 import ./views/duplicates
 import ./views/merges
+
+// Whichever handler does it, a record is only deleted once the person has said yes.
+claim before Book.remove_record(_, _) { dialog.confirm returned true }
 
 pub view Frame(children: view()) {
   <div class="shell side" on.keydown={commands.press(event)}>

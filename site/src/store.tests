@@ -58,3 +58,17 @@ test "the person is told when the browser has no room to save" {
   tab.click(css(".pair:last-child button.ghost"))
   expect tab.is_visible("Your changes couldn't be saved on this device.")
 }
+
+test "Undo takes back the latest change alone, and a mark outlasts a change in another tab" {
+  (tab, other) = (open_tab("/companies/1"), open_tab("/duplicates"))
+  other.click(css(".pair:nth-child(2) button", text: "Merge…"))
+  tab.click("Different from Kestrel")
+  tab.click("Merge with Kestral Freight")
+  tab.click("Merge companies")
+  tab.click("Undo")
+  expect tab.is_visible("Contacts (2)") and not tab.is_visible("Undo")
+  other.click("Merge companies")
+  other.reload()
+  expect other.texts(css(".marked li")) == ["Kestrel Freight, Inc. isn’t Kestrel"]
+  expect other.count(css(".pair")) == 3
+}

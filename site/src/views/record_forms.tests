@@ -77,3 +77,35 @@ test "a half-written note follows its company into a merge" {
   tab.click("Merge companies")
   expect tab.address() == "/companies/1" and tab.value("New note") == "Ask about"
 }
+
+test "editing one field of a deal or a contact keeps the rest" {
+  tab = open_tab("/deals/4")
+  facts = tab.texts(css(".facts dd"))
+  tab.click("Edit Fleet tracking rollout")
+  tab.type("Title", "Rollout")
+  tab.click("Save")
+  expect tab.texts(css("h2")) == ["Rollout"] and tab.texts(css(".facts dd")) == facts
+  tab.visit("/contacts/2")
+  tab.click("Edit Dana Whitlock")
+  tab.type("Name", "Dana Hale")
+  tab.click("Save")
+  expect tab.texts(css("hgroup > *, .facts dd")) == [
+    "Dana Hale",
+    "Operations director · Kestrel Freight, Inc.",
+    "dana@kestrelfreight.example",
+    "(503) 555-0143",
+  ]
+}
+
+test "a contact that's saved after another tab has merged its company goes to the survivor" {
+  (one, other) = (open_tab("/companies/7"), open_tab("/companies/1"))
+  one.click("Add contact")
+  one.type("Name", "Sam Oyelaran")
+  other.click("Merge with Kestral Freight")
+  other.click("Merge companies")
+  one.click("Save")
+  expect other.texts(css(".attached li a"))
+    == ["Dana Whitlock", "Luis Ortega", "Priya Nair", "Sam Oyelaran"]
+  other.click("Split off Kestral Freight")
+  expect other.is_visible("1 to decide")
+}

@@ -100,3 +100,49 @@ test "a note that another tab adds during a split is asked about too" {
   other.click("Add note")
   expect tab.is_visible("1 to decide") and tab.is_disabled("Split companies")
 }
+
+test "each question names its record, and Cancel splits nothing" {
+  tab = begin_split()
+  expect [1, 2, 3, 4].map(
+    at => tab.attribute(css(".questions > :nth-child({at})"), "aria-label") else ""
+  )
+    == [
+      "Amira Haddad",
+      "Astoria annex thermostats",
+      "Salesperson: Maya",
+      "Colin has never heard of Greta. Are these two different hotels?",
+    ]
+  tab.click("Give all to Harbor Light Hotel")
+  tab.click("Cancel")
+  expect tab.stored(:unsent, "book") is none
+}
+
+test "when both sides have one name, the second gets what it's given" {
+  var (book, acme, birch) = two_companies()
+  book.edit_field(birch, :name, "Acme", now)
+  book.merge(acme, birch, [], now)
+  _ = book.add_record(acme, :note("Newer"), now)
+  tab = open_tab("/merges")
+  tab.store(:unsent, "book", json.encode(book))
+  tab.click("Split off Acme")
+  answer(tab, 1, "Acme (second)")
+  expect tab.is_checked(css(".choice:last-child input"))
+  expect tab.texts(css(".side-card dd")) == ["111", "1 note", "222", "2 notes"]
+  tab.click("Split companies")
+  tab.visit("/companies/{Int(birch)}")
+  tab.click("Notes (2)")
+  expect tab.texts(css(".note")) == ["Newer", "Birch's"]
+}
+
+test "two tabs can't both make the same split, and Undo takes back its mark too" {
+  (one, other) = (begin_split(), begin_split())
+  other.click("Give all to Harbor Light Hotel")
+  one.click("Give all to Harbour Light Hotel")
+  one.click("Split companies")
+  expect other.is_visible("These companies are no longer merged.")
+  expect other.is_disabled("Split companies")
+  one.click("Undo")
+  other.click("Never suggest these two as duplicates again")
+  other.click("Split companies")
+  expect one.texts(css("nav .count")) == ["6"]
+}
