@@ -24,6 +24,41 @@ test "a match gives every reason, and the strongest comes first" {
   expect found[1].reasons == [:shortened_name]
 }
 
+fn confidence_of(first: Details, second: Details) -> Confidence? {
+  matches_in([first, second]).first()?.confidence()
+}
+
+test "a phone, an address or a website is enough by itself, and two of them say more" {
+  known = Details { name: "Alder", phone: "555-0142", street: "1 Oak St", website: "a.example" }
+  (shared, expected): (List<Field>, Confidence) = each(
+    ([:phone], :possible),
+    ([:street], :possible),
+    ([:website], :possible),
+    ([:name], :likely),
+    ([:phone, :street], :likely),
+    ([:phone, :website], :strong),
+  )
+  other = Details.from(field => if shared.has(field) { known.get(field) } else { "" })
+  expect confidence_of(known, other) == expected
+}
+
+test "initials and a shared building are enough together" {
+  found = matches_in([
+    Details { name: "Alder Bakery", street: "1 Oak St #1" },
+    Details { name: "AB", street: "1 Oak St #2" },
+  ])
+  expect found.size == 1 and found[0].reasons == [:initials, :same_building]
+}
+
+test "a new company's likeliest match comes first" {
+  profiles = profiles_of([
+    (CompanyId(1), Details { name: "Juniper" }),
+    (CompanyId(2), Details { name: "Juniper Dental" }),
+  ])
+  expect matches_for(Details { name: "Juniper Dental" }, profiles).map(it => Int(it.first))
+    == [2, 1]
+}
+
 test "blanks, a shared building or initials aren't enough by themselves" {
   expect matches_in([
     Details { name: "Alder Bakery", street: "1 Oak St #1" },
@@ -44,6 +79,26 @@ test "comparing by keys finds all that comparing every pair does" {
     entries.push(Details { name, website: "kestrel.example" })
   }
 
+  expect_every_pair(entries)
+}
+
+type Letter = a | b | space
+type Spelling = List<Letter> where it.size <= 14
+
+// With two letters, the names are often a slip apart, or one is the start of another.
+test "comparing by keys misses no pair of generated names" (spellings: List<Spelling>) {
+  var entries = List<Details>()
+  for spelling in spellings {
+    name = spelling.map(it => if it == :space { " " } else { it.name }).join("")
+    for typed in [name, "b{name}", "{name}a", "b{name}a", "{name} b"] {
+      entries.push(Details { name: typed })
+    }
+  }
+
+  expect_every_pair(entries)
+}
+
+fn expect_every_pair(entries: [Details]) {
   profiles = List.filled_by(entries.size, at => Profile(CompanyId(at), entries[at]))
   var expected = List<Match>()
   for at, second in profiles {

@@ -17,6 +17,13 @@ expect compare("Summit Dental", "Summit Roofing") is none
 expect compare("Alder Inc", "Birch Inc") is none
 expect compare("???", "!!!") is none
 
+// One slip is allowed from six letters, and two from twelve.
+expect compare("Alder", "Aldor") is none
+expect compare("Walder", "Waldor") == :misspelled
+expect compare("Bridgewater", "Bridgewotar") is none
+expect compare("Bridgewaters", "Bridgewotars") == :misspelled
+expect compare("Bridgewaters", "Bridgawotars") is none
+
 test "the order of two names makes no difference" (first: Text, second: Text) {
   expect compare(first, second) == compare(second, first)
 }

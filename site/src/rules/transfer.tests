@@ -81,6 +81,15 @@ test "a sheet's columns are found by name, and rows with no name are counted" {
   expect sheet.nameless_rows == 1
 }
 
+test "every field is read from a sheet, under either of its headings" {
+  headings = each(
+    "Salesperson,Industry,Website,City,Street,Phone,Name",
+    "Owner,Industry,URL,Town,Address,Telephone,Company name",
+  )
+  sheet = read_sheet("{headings}\nsalesperson,industry,website,city,street,phone,name")
+  expect sheet.companies == [Details.from(field => field.name)]
+}
+
 expect read_sheet(
   each("", "Name", "Phone\n1", "Name,Company\nAnn,Acme", "Name\n\"Acme")
 ) fails BadSheet { .. }
