@@ -25,15 +25,11 @@ pub fn Book.mark_different(edit self, first: CompanyId, second: CompanyId) {
   if first == second or not @stands(first) or not @stands(second) { fail Refusal.not_separate }
   (firsts, seconds) = (@entries_of(first), @entries_of(second))
   pairs = pair_up(firsts, seconds)
-  prove every pair in pairs { @survivor(pair.0) == first and @survivor(pair.1) == second }
   prove every pair in pairs { @entered.has(pair.0) and @entered.has(pair.1) }
-  prove every pair in pairs { Int(pair.0) < @next_id and Int(pair.1) < @next_id }
   prove every one: CompanyId {
     every other: CompanyId {
       if @survivor(one) == first and @survivor(other) == second { pairs.has((one, other)) }
     }
-  } by {
-    prove firsts.has(one) and seconds.has(other)
   }
 
   @different += pairs.filter(pair => not @different.has(pair))

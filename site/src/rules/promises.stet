@@ -22,6 +22,7 @@ pub type Step =
   | split(CompanyId, Answers)
 
 fn take_step(edit book: Book, step: Step) {
+  // An old id never names a new record, and only a split refiles one.
   claim every id: RecordId {
     if (old book).has_issued(id) { book.has_issued(id) }
   }
@@ -70,6 +71,7 @@ pub fn marks_are_kept(edit book: Book, first: CompanyId, second: CompanyId, step
 
   book.mark_different(first, second)
   for step in steps {
+    // The mark itself never changes. It's only read by way of the forwarding.
     invariant book.different.has((first, second))
 
     take_step(edit book, step)

@@ -70,6 +70,7 @@ pub fn Book.split(edit self, leaving: CompanyId, answers: Answers) {
   @changes = refile_changes(@changes, leaving, answers, @forwarding)
   @forwarding.cut(leaving)
 
+  // The rest is proof: first of the values, and then that each filing fits the new forwarding.
   prove every company: CompanyId {
     every field: Field {
       if not gets_edit(
@@ -155,10 +156,6 @@ fn refile_records(
 
   var refiled = Map<RecordId, Record>()
   for id, record in records {
-    invariant every done: RecordId {
-      refiled.has(done) == (records.has(done) and not _rest.has(done))
-    }
-
     refiled[id] = refile(record, leaving, answers.get(id), before)
   }
 

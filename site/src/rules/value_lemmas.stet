@@ -2,6 +2,7 @@ part of book
 
 // The inductions behind the claims about field values. Each takes the latest change off the list.
 
+// What Book claims of its changes, in a form that also holds of the earlier ones alone.
 pub spec fn agree(changes: [Change], forwarding: Forwarding) -> Bool {
   every change in changes {
     match change {
@@ -26,10 +27,7 @@ pub proof fn source_is_an_entry(
   latest = changes.last() else return
   earlier = changes[..changes.size - 1]
   source_is_an_entry(earlier, forwarding, company, field)
-  if latest is :merged(it) {
-    prove forwarding.survivor(it.absorbed) == forwarding.survivor(it.kept)
-    source_is_an_entry(earlier, forwarding, it.absorbed, field)
-  }
+  if latest is :merged(it) { source_is_an_entry(earlier, forwarding, it.absorbed, field) }
 }
 
 proof fn nothing_has_changed(changes: [Change], company: CompanyId) {
@@ -45,6 +43,7 @@ proof fn nothing_has_changed(changes: [Change], company: CompanyId) {
   if changes.size > 0 { nothing_has_changed(changes[..changes.size - 1], company) }
 }
 
+// Before a merge is made, there's nothing of it to leave out.
 proof fn all_is_its_own(changes: [Change], absorbed: CompanyId) {
   require every change in changes {
     not change.absorbs(absorbed)
@@ -66,6 +65,7 @@ spec fn uncorrected(changes: [Change], filing: Filing, field: Field) -> [Change]
   )
 }
 
+// The edits that a correction drops don't reach another company, and a split would leave them out.
 proof fn a_correction_is_harmless(
   changes: [Change],
   forwarding: Forwarding,
@@ -113,6 +113,7 @@ spec fn all_refiled(
   changes.filter_map(change => refile_change(change, leaving, answers, before))
 }
 
+// A value is only looked for on its own side of a split, so the other side's edits are passed over.
 proof fn refiling_gives_back(
   changes: [Change],
   leaving: CompanyId,
