@@ -25,18 +25,32 @@ A merge moves and overwrites nothing. The absorbed company stays in the book and
 
 These are **proved** of the book:
 
-- **Merging never loses a contact, deal or note.** The survivor has every record of both, unaltered, and the values that were picked. Every record always belongs to a company that's listed, and only deleting it takes it out of the book.
+- **Merging never loses a contact, deal or note.** The survivor has every record of both, unaltered, and the values that were picked. Every record belongs to a company that's listed, is in the rows that the lists are drawn from, and only leaves the book when it's deleted.
 - **A link to either old company opens the survivor,** through any number of merges.
-- **A pair marked as different is never suggested again,** whatever is edited, merged or split afterward. Any other match between two separate companies is suggested.
-- **Splitting returns every original record to its original company.** After a merge, any further edits and merges, and its split, each record from before the merge is back with its company, or with whatever that has since been merged into. A record that was added to a company with no merges comes back after any order of splits, too.
-- A split loses nothing, is refused until each newer record has an answer, and sends each one where it's told.
+- **A pair marked as different is never suggested again,** whatever is edited, merged or split afterward. That goes for every entry that's merged into either, and no other entry is marked. Any other match that the matcher finds between two separate companies is suggested.
+- **Any merge can be split.** Every hidden company has its merge on the list, and a split is accepted exactly when each newer record and edit has an answer. Those are just what the dialog is given to ask.
+- **Splitting returns every original record to its original company.** After a merge, any further edits and merges, and its split, each record from before the merge is back with its company, or with whatever that has since been merged into.
+- **A split gives each company its own field values back,** after any further edits and merges. That leaves out a field that the company took in a later merge, or whose newer edit its side is given.
+- A split loses no record or edit, and files each newer one where it's told. It marks the two companies that it leaves if it's asked to, and otherwise marks nothing.
+- Every method of Book, including one that's added later, keeps the marks, and changes nothing if it refuses. Only those that are named in book.stet may delete, rewrite or move a record.
+
+One rule is proved of the page itself, on Stet's experimental model of pages: no handler deletes a single record until a confirmation has been accepted.
+
+**Where the proofs stop:**
+
+- The two rules about what a split gives back allow no other split between the merge and its own. With others in between, two things are still proved: a record that was added to a company with no merges comes back to it, and any record stays with an entry of the company that had it.
+- That a newer edit is the value that shows, on the side that gets it, is only proved if it was the last change before the split.
+- Nothing is proved of what a view draws, or of the companies and answers that it passes to the rules.
+- Undo, Restore and Start over replace the whole book, which none of these rules covers.
+
+This is **checked at run time:** a backup or a saved book is refused when it's read if it breaks a claim on Book or Forwarding, as when a company is hidden with no merge to split, or a record has no company. That doesn't check the order of its changes, or that no two edits share an id.
 
 These are **only tested:**
 
 - Which pairs match, their reasons and their order.
-- That a split gives each company its own field values back, and sends a newer edit where it's told.
-- Which questions a later split asks about a record that several merges share. Random runs are compared with a plain model.
-- Everything that the page draws and does: its lists and totals, the dialogs, links, saving, two tabs at once, Undo, imports and backups. The largest book tried has 1,000 companies and 3,000 records.
+- Just where records and values end up when several merges are split in any order, and the values in a split's preview. Random runs of notes, edits, marks, merges and splits are compared with a plain model.
+- That a backup reads back as it was written, and that one from the first version is still restored.
+- Everything else that the page draws and does: its lists and totals, the dialogs, links, saving, two tabs at once, Undo and imports. The largest book tried has 1,000 companies and 3,000 records.
 
 ## Where the brief was silent
 
@@ -46,6 +60,7 @@ These are **only tested:**
 - An original record that was corrected while merged goes back with its corrections, and one that was deleted stays deleted.
 - A record can't be moved to another company, except by a merge or a split. A company can only be deleted when it has no records and no merges.
 - The book is saved in one browser, which allows about 5 MB, so a team shares it by backup, and a link only works with that book. If two tabs edit the same contact, deal or note, the later save wins.
+- A backup that contradicts itself is refused whole, and isn't repaired.
 - Amounts are in dollars, and the abbreviations that matching knows are English.
 
 ## Stet's parts
