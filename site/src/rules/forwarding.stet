@@ -54,6 +54,12 @@ pub proof fn follows_its_keeper(forwarding: Forwarding, id: CompanyId, company: 
   }
 }
 
+// Of the companies that stand by themselves, an entry is only within its survivor.
+pub proof fn is_within_its_survivor(forwarding: Forwarding, id: CompanyId, company: CompanyId) {
+  claim forwarding.is_merged(company)
+    or forwarding.is_within(id, company) == (forwarding.survivor(id) == company)
+}
+
 // Forwards `absorbed`, and everything that had been merged into it, to `kept`.
 pub fn Forwarding.join(edit self, kept: CompanyId, absorbed: CompanyId) {
   proved require kept != absorbed and not @is_merged(kept) and not @is_merged(absorbed)

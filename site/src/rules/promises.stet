@@ -6,6 +6,7 @@ import ./book { Answers, Book, gets_edit, keeps_own_values, source_is_an_entry }
 import ./changes { Merge, own_source, source_after }
 import ./details { CompanyId, Details, Field }
 import ./filing { Side, is_shared_within_its_company }
+import ./forwarding { is_within_its_survivor }
 import ./records { Content, RecordId }
 import ./split_plan { carry_out, questions_for }
 
@@ -35,6 +36,24 @@ fn take_step(edit book: Book, step: Step) {
         } else {
           record.filing == earlier.filing
         }
+    }
+  }
+
+  // Only a split changes what's inside a merged company.
+  claim if step is not :split(_, _) {
+    every id: CompanyId {
+      every merged, _ in (old book).forwarding.trails {
+        book.forwarding.is_merged(merged)
+          and book.forwarding.is_within(id, merged) == (old book).forwarding.is_within(id, merged)
+      }
+    }
+  }
+
+  claim if succeeds and step is not :split(_, _) {
+    every id: CompanyId {
+      was = (old book).survivor(id)
+      book.survivor(id)
+        == if step is :merge(kept, absorbed, _, _) and was == absorbed { kept } else { was }
     }
   }
 
@@ -178,6 +197,7 @@ pub fn a_split_undoes_its_merge(
 
   // No record can be newer than a merge that hasn't been made yet.
   prove book.forwarding.is_merged(absorbed) or not filing.is_newer_than_merge(absorbed)
+  proof is_within_its_survivor(book.forwarding, filing.home, absorbed)
   book.merge(kept, absorbed, taken, now)
   for step in steps {
     invariant book.has_issued(id) and book.forwarding.is_merged(absorbed)
