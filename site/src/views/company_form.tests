@@ -45,3 +45,14 @@ test "two tabs that edit different fields at once both keep their change" {
   // Undoing the first edit now would erase the second.
   expect not one.is_visible("Undo")
 }
+
+test "a form that was opened before a merge doesn't rename the survivor" {
+  (one, other) = (open_tab("/companies/7"), open_tab("/companies/1"))
+  one.click("Edit")
+  one.type("Name", "Kestral Depot")
+  other.click("Merge with Kestral Freight")
+  other.click("Merge companies")
+  one.click("Save")
+  expect other.texts(css("h2")) == ["Kestrel Freight, Inc."]
+  expect one.value("Name") == "Kestral Depot"
+}

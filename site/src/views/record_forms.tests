@@ -109,3 +109,27 @@ test "a contact that's saved after another tab has merged its company goes to th
   other.click("Split off Kestral Freight")
   expect other.is_visible("1 to decide")
 }
+
+test "a deal that's won in another tab stays won when its open form is saved" {
+  (one, other) = (open_tab("/deals/4"), open_tab("/deals/4"))
+  one.click("Edit Fleet tracking rollout")
+  other.click(role(:button, "Won"))
+  one.type("Title", "Rollout")
+  one.click("Save")
+  expect other.texts(css("h2, .facts .stage")) == ["Rollout", "Won"]
+}
+
+test "when two tabs rewrite one note, the second is told, and neither text is lost" {
+  (one, other) = (open_tab("/companies/1"), open_tab("/companies/1"))
+  for (tab, text) in [(one, "Call Dana"), (other, "Call Luis")] {
+    tab.click("Notes (1)")
+    tab.click(css(".attached [data-tip=Edit]"))
+    tab.type("Note", text)
+  }
+
+  one.click("Save")
+  other.click("Save")
+  expect one.texts(css(".note")) == ["Call Dana"]
+  expect other.value("Note") == "Call Luis"
+  expect other.has_text(css(".toast"), "has been changed since you opened it")
+}
