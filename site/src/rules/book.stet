@@ -6,6 +6,7 @@ import ./details { CompanyId, Details, Field }
 import ./filing { Filing, Side, fits_after_split }
 import ./forwarding { Forwarding, follows_its_keeper }
 import ./records { Content, RecordId }
+import ./revising { keeps_each_field }
 
 part marking
 part merging
@@ -244,15 +245,23 @@ pub fn Book.add_record(edit self, company: CompanyId, content: Content, now: Mom
   id
 }
 
-pub fn Book.rewrite_record(edit self, id: RecordId, content: Content) {
-  claim succeeds == (old @records).has(id)
-  claim if succeeds { @records.get(id) == Record { ..(old @records)[id], content } }
+pub fn Book.rewrite_record(edit self, id: RecordId, seen: Content, typed: Content) {
+  // It erases no change that the person hasn't seen, and is only refused if it would have to.
+  claim every content: Content {
+    if (old @records).get(id) is some(record) {
+      keeps_each_field(seen, typed, record.content, content)
+        == (succeeds and @records.get(id) == Record { ..record, content })
+    } else {
+      fails
+    }
+  }
+
   claim every other: RecordId {
     other == id or @records.get(other) == (old @records).get(other)
   }
 
   if not @records.has(id) { fail Refusal.no_such_record }
-  @records[id].content = content
+  @records[id].content = typed
 }
 
 pub fn Book.remove_record(edit self, id: RecordId) {

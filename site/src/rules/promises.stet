@@ -16,7 +16,7 @@ pub type Step =
   | edit_field(CompanyId, Field, Text, Moment)
   | remove_company(CompanyId)
   | add_record(CompanyId, Content, Moment)
-  | rewrite_record(RecordId, Content)
+  | rewrite_record(RecordId, seen: Content, typed: Content)
   | remove_record(RecordId)
   | mark_different(CompanyId, CompanyId)
   | merge(CompanyId, CompanyId, List<Field>, Moment)
@@ -67,7 +67,7 @@ fn take_step(edit book: Book, step: Step) {
     :edit_field(id, field, value, at) => book.edit_field(id, field, value, at)
     :remove_company(id) => book.remove_company(id)
     :add_record(id, content, at) => _ = book.add_record(id, content, at)
-    :rewrite_record(id, content) => book.rewrite_record(id, content)
+    :rewrite_record(id, seen, typed) => book.rewrite_record(id, seen, typed)
     :remove_record(id) => book.remove_record(id)
     :mark_different(first, second) => book.mark_different(first, second)
     :merge(kept, absorbed, taken, at) => book.merge(kept, absorbed, taken, at)

@@ -3,7 +3,7 @@ import ./helpers { notes_of, now, two_companies }
 test "a split returns the original records and values, even of a record that was rewritten" {
   var (book, acme, birch) = two_companies()
   book.merge(acme, birch, [:name, :phone], now)
-  book.rewrite_record(book.records.key_at(1), :note("Birch's, corrected"))
+  book.rewrite_record(book.records.key_at(1), :note("Birch's"), :note("Birch's, corrected"))
   book.split(birch, Map())
   expect notes_of(book, acme) == ["Acme's"] and notes_of(book, birch) == ["Birch's, corrected"]
   expect book.details(acme) == Details { name: "Acme", phone: "111" }

@@ -3,6 +3,7 @@ import router
 import unicode
 import ../matching/matches { matches_for }
 import ../rules/details { CompanyId, Details, Field }
+import ../rules/revising { edit_details }
 import ../store
 import ./dialogs { FormDialog }
 
@@ -51,14 +52,10 @@ fn add(draft: Details) {
   router.push("/companies/{Int(id)}")
 }
 
-// Only the fields that were changed are saved, so that an edit in another tab isn't overwritten.
 fn save(id: CompanyId, original: Details, draft: Details) {
-  changed = Field.all.filter(field => draft.get(field) != original.get(field))
-  if changed.is_empty() { return dialogs.close() }
+  if draft == original { return dialogs.close() }
   now = Clock.now()
-  saved = store.change("Saved {draft.name}", book => {
-    for field in changed { book.edit_field(id, field, draft.get(field), now) }
-  })
-
+  saved =
+    store.change("Saved {draft.name}", book => edit_details(edit book, id, original, draft, now))
   if saved is not none { dialogs.close() }
 }

@@ -105,9 +105,10 @@ view Deal(deal: DealRow) {
 
 fn move(row: DealRow, stage: Stage) {
   if stage == row.stage { return }
-  moved = records.Deal { title: row.title, amount: row.amount, stage, closes: row.closes }
+  seen = records.Deal { title: row.title, amount: row.amount, stage: row.stage, closes: row.closes }
+  moved = records.Deal { ..seen, stage }
   id = row.id
-  store.change("Moved to {stage.label}", book => book.rewrite_record(id, :deal(moved)))
+  store.change("Moved to {stage.label}", book => book.rewrite_record(id, :deal(seen), :deal(moved)))
 }
 
 pub view Pipeline() {

@@ -7,7 +7,7 @@ import ../rules/records { Amount, Contact, Content, Deal, RecordId, Stage }
 import ../store
 import ./dialogs { FormDialog }
 
-pub type Target = add_to(CompanyId) | rewrite(RecordId)
+pub type Target = add_to(CompanyId) | rewrite(RecordId, seen: Content)
 
 pub view RecordForm(target: Target, content: Content) {
   title = "{if target is :add_to(_) { "New" } else { "Edit" }} {content.noun()}"
@@ -84,7 +84,7 @@ pub fn save(target: Target, content: Content) -> ignorable Bool {
   now = Clock.now()
   saved = store.change("Saved the {content.noun()}", book => match target {
     :add_to(company) => _ = book.add_record(company, content, now)
-    :rewrite(id) => book.rewrite_record(id, content)
+    :rewrite(id, seen) => book.rewrite_record(id, seen, content)
   })
 
   if saved is not none { dialogs.close() }
@@ -99,7 +99,7 @@ pub view RecordButtons(id: RecordId, on.delete) {
       class="ghost icon small"
       aria-label="Edit {content.title()}"
       data-tip="Edit"
-      on.click={dialogs.open(:record(:rewrite(id), content))}
+      on.click={dialogs.open(:record(:rewrite(id, content), content))}
     >
       <Icon name={icons.pencil}/>
     </button>
