@@ -59,7 +59,7 @@ These are **only tested:**
 - A split marks its pair as different, unless its box is unticked.
 - An original record that was corrected while merged goes back with its corrections, and one that was deleted stays deleted.
 - A record can't be moved to another company, except by a merge or a split. A company can only be deleted when it has no records and no merges.
-- The book is saved in one browser, which allows about 5 MB, so a team shares it by backup, and a link only works with that book. If two tabs edit the same contact, deal or note, the later save wins.
+- The book is saved in one browser, which allows about 5 MB, so a team shares it by backup, and a link only works with that book. A form saves just the fields that were changed in it. If another tab has changed one of those too, the save is refused and the form stays open.
 - A backup that contradicts itself is refused whole, and isn't repaired.
 - Amounts are in dollars, and the abbreviations that matching knows are English.
 

@@ -43,6 +43,7 @@ table explain(refusal: Refusal) -> Str {
   :not_separate    => "One of those companies has since been merged or deleted."
   :not_merged      => "That merge has already been split."
   :unanswered      => "Something else has just been added. Choose who gets it."
+  :changed_meanwhile => "This has been changed since you opened it. Copy what you need, and open it again."
 }
 
 // Saves a change, says that it's `done`, and offers to undo it. If the book refuses, as it may once

@@ -6,7 +6,7 @@ import ./details { CompanyId, Details, Field }
 import ./filing { Filing, Side, fits_after_split }
 import ./forwarding { Forwarding, follows_its_keeper }
 import ./records { Content, RecordId }
-import ./revising { keeps_each_field }
+import ./revising { keeps_each_field, revise }
 
 part marking
 part merging
@@ -23,6 +23,7 @@ pub type Refusal =
   | not_separate
   | not_merged
   | unanswered
+  | changed_meanwhile
 
 pub type Book {
   // Each company as it was first entered.
@@ -261,7 +262,8 @@ pub fn Book.rewrite_record(edit self, id: RecordId, seen: Content, typed: Conten
   }
 
   if not @records.has(id) { fail Refusal.no_such_record }
-  @records[id].content = typed
+  revised = revise(seen, typed, @records[id].content) else fail Refusal.changed_meanwhile
+  @records[id].content = revised
 }
 
 pub fn Book.remove_record(edit self, id: RecordId) {
