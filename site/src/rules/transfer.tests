@@ -73,6 +73,17 @@ test "a backup is refused if it has an id that's a record's, or is still to be g
   expect read_backup(old_backup.replace(sound, damaged)) is none
 }
 
+test "a backup is refused if two edits have one id, since a split couldn't tell them apart" {
+  id = each(7, 8)
+  second_edit = `{"edited":{"id":`
+    + "{id}"
+    + `,"filing":{"home":1,"shared_with":[2]},`
+    + `"at":"2027-01-04T00:00:00Z","field":"phone","value":"333"}},`
+  backup =
+    old_backup.replace(first_merge, first_merge + second_edit).replace(`"next_id":8`, `"next_id":9`)
+  expect (read_backup(backup) is none) == (id == 7)
+}
+
 test "a sheet's columns are found by name, and rows with no name are counted" {
   sheet = read_sheet(
     "\u{feff}PHONE,Size,Company\r\n555-0142,9,\" Acme, Inc.\"\r\n\r\n,,\r\n555-0143,2,\r\n"
