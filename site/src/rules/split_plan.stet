@@ -31,6 +31,9 @@ pub fn questions_for(book: Book, leaving: CompanyId) -> List<Question> {
     }
   }
 
+  // Each question has an answer of its own.
+  claim every id: RecordId { result.count(it => it.id == id) <= 1 }
+
   var questions = book.newer_records(leaving)
     .map((id, it) => Question { id, at: it.added, subject: :record(it.content) })
   questions += book.newer_edits(leaving)
