@@ -43,7 +43,7 @@ One rule is proved of the page itself, on Stet's experimental model of pages: no
 - Nothing is proved of what a view draws, or of the companies and answers that it passes to the rules.
 - Undo, Restore and Start over replace the whole book, which none of these rules covers.
 
-This is **checked at run time:** a backup or a saved book is refused when it's read if it breaks a claim on Book or Forwarding, as when a company is hidden with no merge to split, or a record has no company. That doesn't check the order of its changes, or that no two edits share an id.
+This is **checked at run time:** a backup or a saved book is refused when it's read if it breaks a claim on Book or Forwarding, as when a company is hidden with no merge to split, a record has no company, or two edits share an id. That doesn't check the order of its changes, which decides which value of a field shows.
 
 These are **only tested:**
 

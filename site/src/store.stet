@@ -37,12 +37,12 @@ task warn_if_unreadable {
 }
 
 table explain(refusal: Refusal) -> Str {
-  :no_such_company => "That company is no longer in the book."
-  :no_such_record  => "That record is no longer in the book."
-  :not_empty       => "A company can only be deleted when it has no records and no merges."
-  :not_separate    => "One of those companies has since been merged or deleted."
-  :not_merged      => "That merge has already been split."
-  :unanswered      => "Something else has just been added. Choose who gets it."
+  :no_such_company   => "That company is no longer in the book."
+  :no_such_record    => "That record is no longer in the book."
+  :not_empty         => "A company can only be deleted when it has no records and no merges."
+  :not_separate      => "One of those companies has since been merged or deleted."
+  :not_merged        => "That merge has already been split."
+  :unanswered        => "Something else has just been added. Choose who gets it."
   :changed_meanwhile => "This has been changed since you opened it. Copy what you need, and open it again."
 }
 

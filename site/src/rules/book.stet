@@ -36,12 +36,16 @@ pub type Book {
 }
   claim every id, _ in @entered { Int(id) < @next_id }
   claim every id, _ in @records { Int(id) < @next_id }
-  // A new company inherits no mark or edit, and an answer about an edit isn't also about a record.
+  // A new company inherits no mark or edit, and an answer about an edit is about nothing else.
   claim every pair in @different { Int(pair.0) < @next_id and Int(pair.1) < @next_id }
   claim every change in @changes {
     if change is :edited(it) {
       Int(it.filing.home) < @next_id and Int(it.id) < @next_id and not @records.has(it.id)
     }
+  }
+  // allow(slow-guard): a company has few edits, and its row already goes through all the changes.
+  claim every change in @changes {
+    if change is :edited(it) { @changes.count(other => other.has_id(it.id)) <= 1 }
   }
   // Every record and every link leads to a company that's in the book.
   claim every _, record in @records { @entered.has(record.filing.home) }
@@ -180,6 +184,13 @@ pub fn Book.edit_field(edit self, company: CompanyId, field: Field, value: Str, 
   )
   prove @changes == uncorrected(old @changes, filing, field)
   proof a_correction_is_harmless(old @changes, @forwarding, filing, field)
+  prove every id: RecordId {
+    @changes.count(it => it.has_id(id)) <= (old @changes).count(it => it.has_id(id))
+  } by {
+    a_correction_repeats_no_id(old @changes, filing, field, id)
+  }
+
+  prove @changes.count(it => it.has_id(RecordId(@next_id))) == 0
   @changes.push(:edited(Edit { id: RecordId(@next_id), filing, at: now, field, value }))
   @next_id += 1
 }
@@ -199,6 +210,10 @@ pub spec fn keeps_own_values(before: Book, after: Book) -> Bool {
 }
 
 pub fn Book.edits(self) -> List<Edit> {
+  claim every id: RecordId {
+    result.count(it => it.id == id) == @changes.count(it => it.has_id(id))
+  }
+
   @changes.filter_map(change => if change is :edited(it) { some(it) } else { none })
 }
 

@@ -17,6 +17,8 @@ pub fn Change.absorbs(self, company: CompanyId) -> Bool {
   self is :merged(it) and it.absorbed == company
 }
 
+pub fn Change.has_id(self, id: RecordId) -> Bool { self is :edited(it) and it.id == id }
+
 // Where a field's value comes from: an edit, or what was first entered for some company.
 pub type Source = typed(Text) | entered(CompanyId)
 

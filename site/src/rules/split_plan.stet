@@ -36,8 +36,17 @@ pub fn questions_for(book: Book, leaving: CompanyId) -> List<Question> {
 
   var questions = book.newer_records(leaving)
     .map((id, it) => Question { id, at: it.added, subject: :record(it.content) })
+  prove every id: RecordId {
+    questions.count(it => it.id == id) <= if book.records.has(id) { 1 } else { 0 }
+  }
+
+  prove every id: RecordId {
+    book.changes.count(it => it.has_id(id)) <= if book.records.has(id) { 0 } else { 1 }
+  }
+
   questions += book.newer_edits(leaving)
     .map(it => Question { id: it.id, at: it.at, subject: :edited(it) })
+  prove every id: RecordId { questions.count(it => it.id == id) <= 1 }
   questions.sorted_by(question => Int(question.id))
 }
 

@@ -135,6 +135,10 @@ pub fn Book.newer_edits(self, leaving: CompanyId) -> List<Edit> {
     result.has(it) == (@changes.has(:edited(it)) and it.filing.is_newer_than_merge(leaving))
   }
 
+  claim every id: RecordId {
+    result.count(it => it.id == id) <= @changes.count(it => it.has_id(id))
+  }
+
   @edits().filter(it => it.filing.is_newer_than_merge(leaving))
 }
 
@@ -176,6 +180,10 @@ fn refile_changes(
   claim result == all_refiled(changes, leaving, answers, before)
   claim every id: CompanyId {
     id == leaving or result.count(it => it.absorbs(id)) == changes.count(it => it.absorbs(id))
+  }
+
+  claim every id: RecordId {
+    result.count(it => it.has_id(id)) == changes.count(it => it.has_id(id))
   }
 
   changes.filter_map(change => refile_change(change, leaving, answers, before))

@@ -104,6 +104,16 @@ proof fn a_correction_is_harmless(
   }
 }
 
+proof fn a_correction_repeats_no_id(changes: [Change], filing: Filing, field: Field, id: RecordId) {
+  claim uncorrected(changes, filing, field).count(it => it.has_id(id))
+    <= changes.count(it => it.has_id(id))
+
+  latest = changes.last() else return
+  earlier = changes[..changes.size - 1]
+  prove changes == earlier + [latest]
+  a_correction_repeats_no_id(earlier, filing, field, id)
+}
+
 spec fn all_refiled(
   changes: [Change],
   leaving: CompanyId,
