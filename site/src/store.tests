@@ -72,3 +72,27 @@ test "Undo takes back the latest change alone, and a mark outlasts a change in a
   expect other.texts(css(".marked li")) == ["Kestrel Freight, Inc. isn’t Kestrel"]
   expect other.count(css(".pair")) == 3
 }
+
+test "a link to a company that has gone never opens the next one to be added" {
+  set_time_limit(120s)
+  tab = open_tab("/merges")
+  tab.press("n")
+  tab.type("Name", "Yew")
+  tab.click("Save")
+  tab.click("Notes (0)")
+  tab.type("New note", "About Yew")
+  starts_over = each(false, true)
+  gone: Text = if starts_over { "/companies/1" } else { tab.address() }
+  if starts_over {
+    for button in ["Import and backup", "Empty book", "Replace"] { tab.click(button) }
+  } else {
+    tab.click("Undo")
+  }
+
+  tab.click("New company")
+  tab.type("Name", "Zinc")
+  tab.click("Save")
+  expect tab.value("New note") == ""
+  tab.visit(gone)
+  expect tab.is_visible("This company isn’t in the book")
+}
