@@ -18,6 +18,9 @@ import ./views/merges
 // Whichever handler does it, a record is only deleted once the person has said yes.
 claim before Book.remove_record(_, _) { dialog.confirm returned true }
 
+// No handler saves the book by another way.
+claim never uses Storage.set except [store.save]
+
 pub view Frame(children: view()) {
   <div class="shell side" on.keydown={commands.press(event)}>
     <header>

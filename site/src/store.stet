@@ -3,7 +3,7 @@ import storage
 import widgets/toasts
 import ./matching/matches
 import ./matching/suggestions { entries_to_compare, suggest }
-import ./rules/book { Book, Refusal }
+import ./rules/book { Book, Refusal, apply }
 import ./rules/rows
 import ./sample { sample_book }
 
@@ -46,13 +46,17 @@ table explain(refusal: Refusal) -> Str {
   :changed_meanwhile => "This has been changed since you opened it. Copy what you need, and open it again."
 }
 
+fn save<R: Owned, E>(make_change: pure fn(edit Book) -> R fails E) -> R fails E {
+  @saved.change(it => apply(edit it, make_change))
+}
+
 // Saves a change, says that it's `done`, and offers to undo it. If the book refuses, as it may once
 // another tab has changed it, this says why and returns none.
 pub fn change<R: Owned>(
   done: Str,
   make_change: pure fn(edit Book) -> R fails Refusal,
 ) -> ignorable R? {
-  (before, answer) = @saved.change(it => (copy it, make_change(edit it))) catch refusal {
+  (before, answer) = save(it => (copy it, make_change(edit it))) catch refusal {
     toasts.show(explain(refusal), kind: :warning)
     return none
   }
@@ -66,7 +70,7 @@ action offer_undo(done: Text, before: Book, after: Book) {
   restart if running
 
   if not await toasts.show_with_button(done, "Undo") { return }
-  is_undone = @saved.change(it => {
+  is_undone = save(it => {
     if it != after { return false }
     it = before
     true

@@ -92,6 +92,20 @@ pub fn Book.new() -> Book { Book {} }
 // An id is never given out twice, even after its record has been deleted.
 pub spec fn Book.has_issued(self, id: RecordId) -> Bool { Int(id) < @next_id }
 
+// Every change that's saved goes through this. That includes Undo, Restore and Start over, which
+// put another book in this one's place, and so get past the claims on its methods.
+pub fn apply<R: Owned, E>(edit book: Book, make_change: pure fn(edit Book) -> R fails E) -> R
+    fails E {
+  // A link, a form or a half-written note never comes to mean something that's added later.
+  claim if succeeds {
+    every id: RecordId {
+      if (old book).has_issued(id) { book.has_issued(id) }
+    }
+  }
+
+  make_change(edit book)
+}
+
 pub fn Book.survivor(self, id: CompanyId) -> CompanyId { @forwarding.survivor(id) }
 
 // Whether a company is in the book, and hasn't been merged into another.
