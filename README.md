@@ -32,6 +32,7 @@ These are **proved** of the book:
 - **Splitting returns every original record to its original company.** After a merge, any further edits and merges, and its split, each record from before the merge is back with its company, or with whatever that has since been merged into.
 - **A split gives each company its own field values back,** after any further edits and merges. That leaves out a field that the company took in a later merge, or whose newer edit its side is given.
 - A split loses no record or edit, and files each newer one where it's told. It marks the two companies that it leaves if it's asked to, and otherwise marks nothing.
+- No change that's saved takes back an id, not even Undo, Restore or Start over. So an old link never opens a company that's added later.
 - Every method of Book, including one that's added later, keeps the marks, and changes nothing if it refuses. Only those that are named in book.stet may delete, rewrite or move a record.
 
 One rule is proved of the page itself, on Stet's experimental model of pages: no handler deletes a single record until a confirmation has been accepted.
@@ -41,7 +42,7 @@ One rule is proved of the page itself, on Stet's experimental model of pages: no
 - The two rules about what a split gives back allow no other split between the merge and its own. With others in between, two things are still proved: a record that was added to a company with no merges comes back to it, and any record stays with an entry of the company that had it.
 - That a newer edit is the value that shows, on the side that gets it, is only proved if it was the last change before the split.
 - Nothing is proved of what a view draws, or of the companies and answers that it passes to the rules.
-- Undo, Restore and Start over replace the whole book, which none of these rules covers.
+- Undo, Restore and Start over replace the whole book, and only the rule about ids covers that.
 
 This is **checked at run time:** a backup or a saved book is refused when it's read if it breaks a claim on Book or Forwarding, as when a company is hidden with no merge to split, a record has no company, or two edits share an id. That doesn't check the order of its changes, which decides which value of a field shows.
 

@@ -103,8 +103,14 @@ pub fn apply<R: Owned, E>(edit book: Book, make_change: pure fn(edit Book) -> R 
     }
   }
 
-  make_change(edit book)
+  next_id = copy book.next_id
+  answer = make_change(edit book)
+  book.next_id = max(book.next_id, next_id)
+  answer
 }
+
+// No amount of use gets near this. The counter never goes back, so a backup mustn't use it up.
+pub fn Book.has_ids_to_spare(self) -> Bool { @next_id < Int.max_value() / 2 }
 
 pub fn Book.survivor(self, id: CompanyId) -> CompanyId { @forwarding.survivor(id) }
 

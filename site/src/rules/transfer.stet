@@ -13,7 +13,10 @@ Backup is Json { is_saved = true }
 pub fn write_backup(book: Book) -> Text { json.encode(Backup { customer_book: book }) }
 
 // Returns none unless it's a backup, and keeps the claims on Book.
-pub fn read_backup(text: Str) -> Book? { json.try_decode<Backup>(text)?.customer_book }
+pub fn read_backup(text: Str) -> Book? {
+  book = (try json.try_decode<Backup>(text)).customer_book
+  if book.has_ids_to_spare() { book } else { none }
+}
 
 pub data BadSheet { reason: Text }
 

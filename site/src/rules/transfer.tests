@@ -84,6 +84,10 @@ test "a backup is refused if two edits have one id, since a split couldn't tell 
   expect (read_backup(backup) is none) == (id == 7)
 }
 
+test "a backup is refused if it has no ids left to give out" {
+  expect read_backup(old_backup.replace(`"next_id":8`, `"next_id":` + "{Int.max_value()}")) is none
+}
+
 test "a sheet's columns are found by name, and rows with no name are counted" {
   sheet = read_sheet(
     "\u{feff}PHONE,Size,Company\r\n555-0142,9,\" Acme, Inc.\"\r\n\r\n,,\r\n555-0143,2,\r\n"
