@@ -57,6 +57,9 @@ test "the person is told when the browser has no room to save" {
   tab.set_storage_full(true)
   tab.click(css(".pair:last-child button.ghost"))
   expect tab.is_visible("Your changes couldn't be saved on this device.")
+  expect tab.texts(css(".toast")).all(it => it.starts_with("This change is only in this tab"))
+  tab.reload()
+  expect tab.browser_messages() == ["Leave site?"]
 }
 
 test "Undo takes back the latest change alone, and a mark outlasts a change in another tab" {

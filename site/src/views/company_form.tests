@@ -56,3 +56,12 @@ test "a form that was opened before a merge doesn't rename the survivor" {
   expect other.texts(css("h2")) == ["Kestrel Freight, Inc."]
   expect one.value("Name") == "Kestral Depot"
 }
+
+test "looking at a look-alike keeps what has been typed" {
+  tab = open_tab("/")
+  tab.click("New company")
+  tab.type("Name", "Juniper")
+  tab.type("City", "Reno")
+  tab.click(css(".look-alike a"))
+  expect tab.value("City") == "Reno"
+}

@@ -133,3 +133,11 @@ test "when two tabs rewrite one note, the second is told, and neither text is lo
   expect other.value("Note") == "Call Luis"
   expect other.has_text(css(".toast"), "has been changed since you opened it")
 }
+
+test "the browser asks before a half-written note is lost to a reload" {
+  tab = open_tab("/companies/1")
+  tab.click("Notes (1)")
+  tab.type("New note", "Call on Monday")
+  tab.reload()
+  expect tab.browser_messages() == ["Leave site?"]
+}
