@@ -1,4 +1,5 @@
 // The page's frame. Each screen is in views/, and says there what its address is.
+import browser
 import calls { CallError }
 import icons { Icon }
 import router
@@ -7,6 +8,7 @@ import widgets/toasts
 import widgets/tooltips
 import ./rules/book { Book }
 import ./store
+import ./views/attached
 import ./views/commands
 import ./views/companies
 import ./views/contacts
@@ -20,6 +22,13 @@ claim before Book.remove_record(_, _) { dialog.confirm returned true }
 
 // No handler saves the book by another way.
 claim never uses Storage.set except [store.save]
+
+// All of this outlasts a move within the page, at which `router.ask_before_leaving` would ask too.
+task ask_before_closing {
+  run while dialogs.has_entries or attached.has_draft or store.is_unsaved
+
+  window.on_beforeunload(closing => closing.prevent_default())
+}
 
 pub view Frame(children: view()) {
   <div class="shell side" on.keydown={commands.press(event)}>

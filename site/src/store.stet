@@ -14,6 +14,7 @@ live saved =
   storage.slot("book", sample_book(@opened_at), area: :unsent, on.outside_change: offer_undo.stop())
 
 pub live is_untouched_sample = @saved.found is none
+pub live is_unsaved = @saved.has_failed
 pub live book = @saved.value
 pub live companies = rows.company_rows(@book)
 pub live contacts = rows.contact_rows(@book)
@@ -50,6 +51,8 @@ fn save<R: Owned, E>(make_change: pure fn(edit Book) -> R fails E) -> R fails E 
   @saved.change(it => apply(edit it, make_change))
 }
 
+const only_in_this_tab = "This change is only in this tab. Download a backup before you close it."
+
 // Saves a change, says that it's `done`, and offers to undo it. If the book refuses, as it may once
 // another tab has changed it, this says why and returns none.
 pub fn change<R: Owned>(
@@ -61,7 +64,7 @@ pub fn change<R: Owned>(
     return none
   }
 
-  offer_undo(done, before, @book)
+  offer_undo(if @is_unsaved { only_in_this_tab } else { done }, before, @book)
   some(answer)
 }
 

@@ -20,6 +20,7 @@ var tab = Tab.contacts
 
 // A half-written note waits here while its writer looks at something else.
 var drafts = Map<CompanyId, Text>()
+pub live has_draft = @drafts.any((id, text) => store.book.entered.has(id) and not text.is_blank())
 
 pub view Attached(company: CompanyId) {
   live contacts = store.contacts.filter(contact => contact.owner == company)

@@ -30,7 +30,7 @@ pub view CompanyForm(id: CompanyId?) {
   </FormDialog>
 }
 
-// Catches a duplicate before it's made.
+// Catches a duplicate before it's made. Its link opens a new tab, so that the form is kept.
 view LookAlike(draft: Details) {
   live found = matches_for(draft, store.profiles)
 
@@ -40,7 +40,7 @@ view LookAlike(draft: Details) {
   <p class="alert warning look-alike" role="status">
     <span>
       "This looks like "
-      <a href="/companies/{Int(company)}" on.click={dialogs.close()}>{store.book.name(company)}</a>
+      <a href="/companies/{Int(company)}" target="_blank">{store.book.name(company)}</a>
       " ({best.reasons.map(reason => reason.label.lower_ascii()).join(", ")})."
     </span>
   </p>

@@ -24,7 +24,7 @@ test "the form warns of a look-alike, and leads to it" {
   expect tab.count(css(".look-alike")) == 0
   tab.type("Name", "salt and pine cafe")
   expect tab.texts(css(".look-alike")) == ["This looks like Salt & Pine Café (same name)."]
-  tab.click(css(".look-alike a"))
+  tab.visit(tab.attribute(css(".look-alike a"), "href") else "")
   expect tab.texts(css("h2")) == ["Salt & Pine Café"]
   tab.click("More")
   tab.click("Delete company")

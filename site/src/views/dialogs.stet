@@ -21,9 +21,18 @@ pub type Request =
 
 var request: Request? = none
 
+// Whether anything has been typed or chosen in the open form.
+pub var has_entries = false
+
 pub fn open(take wanted: Request) { @request = wanted }
 
-pub fn close() { @request = none }
+pub fn close() {
+  @request = none
+  @has_entries = false
+}
+
+// A form hears its own fields, so this is only for a button that fills them in.
+pub fn note_entry() { @has_entries = true }
 
 pub view OpenDialog() {
   wanted = @request else return
@@ -51,7 +60,7 @@ pub view FormDialog(
   beside_buttons: view(),
 ) {
   <dialog.AlertDialog aria-label={title} class.wide-dialog={is_wide} on.close={close()}>
-    <form on.submit={if can_submit { on.submit() }}>
+    <form on.input={note_entry()} on.submit={if can_submit { on.submit() }}>
       <h2>{title}</h2>
       children()
       <footer>

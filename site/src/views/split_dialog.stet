@@ -54,7 +54,10 @@ pub view SplitDialog(leaving: CompanyId) {
           if @questions.size > 1 {
             <AllToOne
               labels={@labels}
-              on.answer={@answers = Map.of(@questions, it => (it.id, value))}
+              on.answer={
+                @answers = Map.of(@questions, it => (it.id, value))
+                dialogs.note_entry()
+              }
             />
           }
         </div>
