@@ -78,3 +78,11 @@ test "a saved book that can't be read isn't passed over in silence" {
   tab.store(:unsent, "book", "damaged")
   expect tab.has_text(css(".toast"), "The saved book couldn’t be read")
 }
+
+test "a saved book that can't be read can still be downloaded" {
+  tab = open_tab("/duplicates")
+  tab.store(:unsent, "book", "damaged")
+  tab.click("Import and backup")
+  tab.click("Download the unreadable book")
+  expect tab.downloads()[0].text().contains("damaged")
+}
