@@ -40,6 +40,7 @@ test "a backup carries the book to another browser" {
   tab = open_tab("/duplicates")
   tab.click(css(".pair:last-child button.ghost"))
   tab.click("Import and backup")
+  expect not tab.is_visible("Download the unreadable book")
   tab.click("Download")
   phone = open_tab("/duplicates", browser: "phone")
   phone.click("Import and backup")
@@ -85,4 +86,22 @@ test "a saved book that can't be read can still be downloaded" {
   tab.click("Import and backup")
   tab.click("Download the unreadable book")
   expect tab.downloads()[0].text().contains("damaged")
+}
+
+test "whatever is done next, an unreadable book can be downloaded, mended and restored" {
+  tab = open_tab("/merges")
+  tab.store(:unsent, "book", `{"entered":[[1,{"name":"Acme"}]],"next_id":1}`)
+  buttons = each(
+    "Import and backup/Close",
+    "Split off Harbour Light Hotel/Give all to Harbor Light Hotel/Split companies",
+    "Import and backup/Empty book/Replace",
+    "Import and backup/Sample/Replace/Undo",
+  )
+  for button in buttons.split('/') { tab.click(button) }
+  tab.reload()
+  tab.click("Import and backup")
+  tab.click("Download the unreadable book")
+  choose_file(tab, ".json", tab.downloads()[0].text().replace(`"next_id":1`, `"next_id":2`))
+  tab.click("Replace")
+  expect tab.texts(css(".row-link")) == ["Acme"]
 }
