@@ -62,7 +62,7 @@ These are **only tested:**
 - A record can't be moved to another company, except by a merge or a split. A company can only be deleted when it has no records and no merges.
 - The book is saved in one browser, which allows about 5 MB, so a team shares it by backup, and a link only works with that book. A form saves just the fields that were changed in it. If another tab has changed one of those too, the save is refused and the form stays open.
 - A half-written note, a form with entries and a change that the browser had no room for are only in their tab, so the browser is told to ask before it closes or reloads. A phone may not ask.
-- A backup that contradicts itself is refused whole, and isn't repaired.
+- A backup that contradicts itself is refused whole, and isn't repaired. A saved book that can't be read gives way to the sample, and can be downloaded from Import and backup.
 - Amounts are in dollars, and the abbreviations that matching knows are English.
 
 ## Stet's parts

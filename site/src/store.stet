@@ -31,10 +31,15 @@ task warn_if_unreadable {
   run while @saved.is_unreadable
 
   toasts.show(
-    "The saved book couldn’t be read, so this is the sample. You can restore a backup.",
+    "The saved book couldn’t be read, so this is the sample. You can download it, or restore a backup, from “Import and backup”.",
     kind: :error,
     duration: 0s,
   )
+}
+
+// The slot moves text that it can't read to another key when it next saves.
+pub fn unreadable_book() -> Text? {
+  Storage.get(:unsent, if @saved.is_unreadable { "book" } else { "book.unread" })
 }
 
 table explain(refusal: Refusal) -> Str {

@@ -4,13 +4,14 @@ import router
 import uploads { FileButton }
 import widgets/dialog
 import ../rules/book { Book }
-import ../rules/transfer { read_backup, read_sheet, write_backup }
+import ../rules/transfer { read_backup, read_sheet, wrap_as_backup, write_backup }
 import ../sample { sample_book }
 import ../store
 import ./dialogs
 
 pub view FilesDialog() {
   var problem = ""
+  var unreadable = store.unreadable_book()
 
   action import_sheet(file: File) {
     skip if running
@@ -60,6 +61,7 @@ pub view FilesDialog() {
           "Restore…"
         </FileButton>
       </li>
+      if @unreadable is some(saved) { <UnreadableBook saved={saved}/> }
       <li>
         <div>"Start over"<small>"This replaces the whole book."</small></div>
         <button on.click={await replace_book(sample_book(Clock.now()), "the sample")}>
@@ -70,6 +72,20 @@ pub view FilesDialog() {
     </ul>
     <footer><button on.click={dialogs.close()}>"Close"</button></footer>
   </dialog.Dialog>
+}
+
+view UnreadableBook(saved: Str) {
+  <li>
+    <div>
+      "Unreadable book"<small>"It has been kept, so that it can be mended and restored."</small>
+    </div>
+    <button
+      aria-label="Download the unreadable book"
+      on.click={Files.download(File([wrap_as_backup(saved)], "unreadable-book.json"))}
+    >
+      "Download"
+    </button>
+  </li>
 }
 
 fn add_companies(text: Str) {
