@@ -29,3 +29,12 @@ test "a number that lost in a merge still finds a third entry" {
   book.edit_field(acme, :phone, "555-0142", now)
   expect suggested(book) == [(acme, cedar)]
 }
+
+test "so does the kept company's own number, if the other one was picked" {
+  var book = Book()
+  acme = book.add_company(Details { name: "Acme", phone: "555-0142" })
+  birch = book.add_company(Details { name: "Birch", phone: "555-0199" })
+  cedar = book.add_company(Details { name: "Cedar", phone: "555-0142" })
+  book.merge(acme, birch, [:phone], now)
+  expect suggested(book) == [(acme, cedar)]
+}

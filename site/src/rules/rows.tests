@@ -25,3 +25,10 @@ test "the notes of a merged company are listed by date, whichever side they came
   expect note_rows(book, acme).map(row => row.text)
     == ["Third day", "Second day", "First day", "Birch's", "Acme's"]
 }
+
+test "a kept company that had been renamed keeps that name too, when it loses" {
+  var (book, acme, birch) = two_companies()
+  book.edit_field(acme, :name, "Apex", now)
+  book.merge(acme, birch, [:name], now)
+  expect aliases(book, acme) == ["Acme", "Apex"]
+}
