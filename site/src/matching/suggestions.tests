@@ -1,4 +1,7 @@
+import random
+import ../rules/details { Field }
 import ../rules/helpers { now }
+import ../rules/rows { aliases }
 
 fn suggested(book: Book) -> List<(CompanyId, CompanyId)> {
   found = matches.find_matches(matches.profiles_of(entries_to_compare(book)))
@@ -37,4 +40,48 @@ test "so does the kept company's own number, if the other one was picked" {
   cedar = book.add_company(Details { name: "Cedar", phone: "555-0142" })
   book.merge(acme, birch, [:phone], now)
   expect suggested(book) == [(acme, cedar)]
+}
+
+// With so few values, a pair often matches in just one field.
+table likely_values(field: Field) -> Str {
+  :name   => "Acme/Birch/Cedar/Dune/Elm/Fir/Gorse/Hazel"
+  :phone  => "//555-0101/555-0102/555-0103/555-0104"
+  :street => "//1 Oak St/2 Oak St/3 Oak St"
+  :city   => "/Salem/Bend"
+  else    => "///a.example/b.example/c.example"
+}
+
+fn draw_value(edit dice: random.Rng, field: Field) -> Text {
+  values = likely_values(field).split('/').list()
+  values[dice.below(values.size)]
+}
+
+fn names_of(book: Book, company: CompanyId) -> List<Text> {
+  aliases(book, company) + [book.name(company)]
+}
+
+test "whatever a merge picks, it hides no other duplicate and no name" (seed: u32) {
+  var book = Book(), dice = random.new(seed)
+  for _ in 0..6 {
+    _ = book.add_company(Details.from(field => draw_value(edit dice, field)))
+  }
+
+  while book.companies().size > 1 {
+    var ids = book.companies()
+    dice.shuffle(edit ids)
+    field = Field.all[dice.below(3)]
+    book.edit_field(ids[dice.below(2)], field, draw_value(edit dice, field), now)
+    before = copy book
+    book.merge(ids[0], ids[1], Field.all.filter(_ => dice.below(2) == 0), now)
+
+    pairs = suggested(book)
+    for (first, second) in suggested(before) {
+      (one, other) = (book.survivor(first), book.survivor(second))
+      expect one == other or pairs.has((one, other)) or pairs.has((other, one))
+    }
+
+    for id in ids {
+      expect names_of(before, id).all(name => names_of(book, book.survivor(id)).has(name))
+    }
+  }
 }
