@@ -23,7 +23,13 @@ pub table Confidence | least: Int | label: Str {
   possible           | 30         | "Possible match"
 }
 
-pub data Match { first: CompanyId, second: CompanyId, reasons: List<Reason> }
+pub data Match {
+  first: CompanyId,
+  second: CompanyId,
+  reasons: List<Reason>,
+  // The values that the reasons are about, which may have lost in a merge.
+  compared: (Details, Details) = (Details {}, Details {}),
+}
 
 pub fn Match.weight(self) -> Int { @reasons.sum(reason => reason.weight) }
 
@@ -32,11 +38,19 @@ pub fn Match.confidence(self) -> Confidence {
 }
 
 // An entry, made ready to be compared many times.
-pub type Profile { id: CompanyId, name: Name, phone: Phone?, address: Address?, website: Text? }
+pub type Profile {
+  id: CompanyId,
+  entry: Details,
+  name: Name,
+  phone: Phone?,
+  address: Address?,
+  website: Text?,
+}
 
 fn Profile.new(id: CompanyId, entry: Details) -> Profile {
   Profile {
     id,
+    entry,
     name: Name(entry.name),
     phone: Phone.read(entry.phone),
     address: Address.read(entry.street, entry.city),
@@ -79,7 +93,11 @@ fn compare(first: Profile, second: Profile) -> Match? {
 
   if first.website is not none and first.website == second.website { reasons.push(:same_website) }
   found = Match { first: first.id, second: second.id, reasons }
-  if found.weight() >= Confidence.possible.least { found } else { none }
+  if found.weight() >= Confidence.possible.least {
+    Match { ..found, compared: (first.entry, second.entry) }
+  } else {
+    none
+  }
 }
 
 // Returns the strongest first. To stay quick in a large book, it only compares entries that share a

@@ -1,6 +1,6 @@
 // The matcher proposes pairs, and this decides which of them a person sees.
 import ../rules/book { Book }
-import ../rules/details { CompanyId, Details }
+import ../rules/details { CompanyId, Details, Field }
 import ./matches { Match }
 
 // Two companies as they stand today. The `evidence` may be about an entry that has since been
@@ -15,14 +15,18 @@ pub fn Suggestion.other_than(self, company: CompanyId) -> CompanyId {
   if company == @first { @second } else { @first }
 }
 
-// Merged entries are compared too, since a name or a number that lost in a merge can still give a
-// third entry away.
+// Both sides of a merge are also compared as they went into it, since a name or a number that lost
+// can still give a third entry away.
 pub fn entries_to_compare(book: Book) -> List<(CompanyId, Details)> {
   claim every id, _ in book.entered {
-    any entry in result { entry.0 == id }
+    any entry in result {
+      entry.0 == id and every field: Field { entry.1.get(field) == book.value(id, field) }
+    }
   }
 
-  book.entered.map((id, _) => (id, book.details(id)))
+  book.entered.keys().flat_map(id => {
+    [(id, book.details(id))] + book.details_before_merges(id).map(earlier => (id, earlier))
+  })
 }
 
 // Each pair of companies is suggested once, for the first of its matches.

@@ -153,7 +153,11 @@ pub proof fn every_record_shows(book: Book) {
 
 // For a company that has been merged into another, this is the value that it went in with.
 pub fn Book.value(self, company: CompanyId, field: Field) -> Text {
-  match find_source(@changes, company, field) {
+  @value_after(@changes, company, field)
+}
+
+fn Book.value_after(self, changes: [Change], company: CompanyId, field: Field) -> Text {
+  match find_source(changes, company, field) {
     :typed(value) => value
     :entered(id) => @entered.get(id)?.get(field) else ""
   }

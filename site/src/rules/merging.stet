@@ -54,3 +54,15 @@ pub fn Book.merges(self) -> List<Merge> {
 
   @changes.filter_map(change => if change is :merged(merge) { some(merge) } else { none })
 }
+
+// A company as it went into each merge in which it took another's values.
+pub fn Book.details_before_merges(self, company: CompanyId) -> List<Details> {
+  var found = List<Details>()
+  for at, change in @changes {
+    if change is :merged(it) and it.kept == company and not it.taken.is_empty() {
+      found.push(Details.from(field => @value_after(@changes[..at], company, field)))
+    }
+  }
+
+  found
+}

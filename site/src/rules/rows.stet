@@ -75,7 +75,8 @@ pub fn aliases(book: Book, company: CompanyId) -> List<Text> {
   var names = List<Text>()
   if entries.size == 1 { return names }
   for entry in entries {
-    for name in [book.entered[entry].name, book.name(entry)] {
+    earlier = book.details_before_merges(entry).map(it => it.name)
+    for name in [book.entered[entry].name] + earlier + [book.name(entry)] {
       if name != book.name(company) and not names.has(name) { names.push(name) }
     }
   }

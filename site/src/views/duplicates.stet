@@ -3,7 +3,7 @@ import icons { Icon }
 import ../app { Frame }
 import ../matching/matches { Confidence, Match, Reason }
 import ../matching/suggestions { Suggestion }
-import ../rules/details { CompanyId, Field }
+import ../rules/details { CompanyId, Details, Field }
 import ../rules/rows { describe_records }
 import ../store
 import ./dialogs
@@ -60,8 +60,12 @@ view Pair(pair: Suggestion) {
       </div>
     </div>
     <div class="sides">
-      <Entry company={pair.first} entry={pair.evidence.first} reasons={pair.evidence.reasons}/>
-      <Entry company={pair.second} entry={pair.evidence.second} reasons={pair.evidence.reasons}/>
+      <Entry company={pair.first} entry={pair.evidence.compared.0} reasons={pair.evidence.reasons}/>
+      <Entry
+        company={pair.second}
+        entry={pair.evidence.compared.1}
+        reasons={pair.evidence.reasons}
+      />
     </div>
     <ul class="reasons">
       for reason in pair.evidence.reasons {
@@ -71,16 +75,16 @@ view Pair(pair: Suggestion) {
   </article>
 }
 
-// `entry` is the one that matched, which may since have been merged into `company`.
-view Entry(company: CompanyId, entry: CompanyId, reasons: [Reason]) {
+// `entry` is what matched, which may be one side of a merge that made `company`.
+view Entry(company: CompanyId, entry: Details, reasons: [Reason]) {
   <div class="side-card">
     <CompanyLink id={company}/>
     <dl>
-      if entry != company {
-        <dt>"Entered as"</dt><dd class="entered-as">{store.book.name(entry)}</dd>
+      if entry != store.book.details(company) {
+        <dt>"Entered as"</dt><dd class="entered-as">{entry.name}</dd>
       }
       for field in compared_fields {
-        text = store.book.value(entry, field)
+        text = entry.get(field)
         <dt>{field.label}</dt>
         <dd>
           if text.is_empty() {

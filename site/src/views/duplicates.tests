@@ -69,3 +69,15 @@ test "a match with a value that lost in a merge shows that value" {
   expect tab.texts(css(".pair:nth-child(3) dd mark"))
     == ["kestrelfreight.example", "https://www.kestrelfreight.example/"]
 }
+
+test "so does a match with a value that the kept company gave up" {
+  tab = open_tab("/duplicates")
+  tab.click(css(".pair:first-child button", text: "Merge…"))
+  tab.click(css(".pick-name .choice:last-child"))
+  tab.click(css(".pick-website .choice", text: "Leave blank"))
+  tab.click("Merge companies")
+  expect tab.texts(css(".pair:nth-child(3) .named a")) == ["Kestral Freight", "Kestrel"]
+  expect tab.texts(css(".entered-as")) == ["Kestrel Freight, Inc."]
+  expect tab.texts(css(".pair:nth-child(3) dd mark"))
+    == ["kestrelfreight.example", "https://www.kestrelfreight.example/"]
+}
