@@ -108,3 +108,5 @@ test "every field is read from a sheet, under either of its headings" {
 expect read_sheet(
   each("", "Name", "Phone\n1", "Name,Company\nAnn,Acme", "Name\n\"Acme")
 ) fails BadSheet { .. }
+
+expect read_sheet("Name,Phone,City\nAcme, Inc.,555-0142,{each("Salem", "")}") fails BadSheet { .. }

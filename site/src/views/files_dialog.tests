@@ -105,3 +105,10 @@ test "whatever is done next, an unreadable book can be downloaded, mended and re
   tab.click("Replace")
   expect tab.texts(css(".row-link")) == ["Acme"]
 }
+
+test "an import says which columns it left out" {
+  tab = open_tab("/duplicates")
+  tab.click("Import and backup")
+  choose_file(tab, ".csv", "Name,Phone,Telephone,Notes,Fax\nZinc Works,,555-0100,Call back,")
+  expect tab.is_visible("Imported 1 company, without the columns “Telephone” and “Notes”")
+}
