@@ -23,7 +23,7 @@ pub fn read_backup(text: Str) -> Book? {
 
 pub data BadSheet { reason: Text }
 
-pub data Sheet { companies: List<Details>, nameless_rows: Int }
+pub data Sheet { companies: List<Details>, nameless_rows: Int, skipped_columns: List<Text> = [] }
 
 table field_for(heading: Str) -> Field? {
   "name" or "company" or "company name" => :name

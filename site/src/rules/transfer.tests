@@ -110,3 +110,28 @@ expect read_sheet(
 ) fails BadSheet { .. }
 
 expect read_sheet("Name,Phone,City\nAcme, Inc.,555-0142,{each("Salem", "")}") fails BadSheet { .. }
+
+type Heading = phone | telephone | city | town | website | notes
+type Extra = Int where -2 <= it <= 2
+
+test "each cell is imported under its own heading, or else the person is told" (
+  others: List<Heading>,
+  extra: Extra,
+) {
+  headings: List<Text> = ["name"] + others.map(it => "{it.name}")
+  cells = List.filled_by(max(1, headings.size + extra), at => "cell {at}")
+  text = "{headings.join(",")}\n{cells.join(",")}"
+  if extra > 0 {
+    expect read_sheet(text) fails BadSheet { .. }
+    return
+  }
+
+  sheet = read_sheet(text)
+  var left_out = List<Text>()
+  for at, cell in cells {
+    is_imported = field_for(headings[at]) is some(field) and sheet.companies[0].get(field) == cell
+    if not is_imported { left_out.push(headings[at]) }
+  }
+
+  expect sheet.skipped_columns == left_out
+}
