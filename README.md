@@ -16,7 +16,7 @@ The first visit opens a sample book, with duplicates to merge and a mistaken mer
 - **Companies, Contacts and Deals** are lists with a detail pane. Contacts, deals and notes are added on their company's page.
 - **Duplicates** shows pairs whose names, phones, addresses or websites look alike, and says why. Merge a pair, or mark it as different. For any other pair, choose "Merge with…" in a company's menu.
 - **Merges** lists every merge. Any one can be split, even from under later ones. You're asked who gets each contact, deal, note and edit of a company's field that's newer than the merge.
-- **Import and backup** reads companies from CSV, downloads or restores the whole book, and starts an empty one.
+- **Import and backup** reads companies from CSV, downloads or restores the whole book, and starts an empty one. An import names the columns that it leaves out, and refuses a sheet that has more cells in a row than it has headings.
 - Ctrl+K or ⌘K searches everything, and shows the other shortcuts. The latest change can be undone from its notice.
 
 ## The rules, and how they're kept

@@ -23,7 +23,7 @@ pub fn read_backup(text: Str) -> Book? {
 
 pub data BadSheet { reason: Text }
 
-pub data Sheet { companies: List<Details>, nameless_rows: Int, skipped_columns: List<Text> = [] }
+pub data Sheet { companies: List<Details>, nameless_rows: Int, skipped_columns: List<Text> }
 
 table field_for(heading: Str) -> Field? {
   "name" or "company" or "company name" => :name
@@ -36,7 +36,8 @@ table field_for(heading: Str) -> Field? {
   else                                  => none
 }
 
-// Reads CSV whose first row names its columns. Columns that the book has no field for are skipped.
+// Reads CSV whose first row names its columns. Each field is read from the first column
+// that's for it, and any other column is skipped.
 pub fn read_sheet(text: Str) -> Sheet {
   rows = csv.rows(text.trim(), ',') catch problem {
     fail BadSheet { reason: "Line {problem.line} isn’t valid CSV." }
@@ -49,9 +50,22 @@ pub fn read_sheet(text: Str) -> Sheet {
   }
 
   filled = rows[1..].filter(row => row.any(cell => not cell.is_blank()))
+  if filled.first_where(row => row.size > headings.size) is some(row) {
+    fail BadSheet {
+      reason: "The row “{row.join(",")}” has more cells than there are headings. Put quotes around a value that has a comma.",
+    }
+  }
+
   companies = filled.map(row => read_row(row, columns)).filter(it => not it.name.is_empty())
   if companies.is_empty() { fail BadSheet { reason: "It has no companies." } }
-  Sheet { companies, nameless_rows: filled.size - companies.size }
+  var skipped_columns = List<Text>()
+  for at, column in columns {
+    is_read = column is not none and columns.find(column) == at
+    has_values = filled.any(row => row.get(at) is some(cell) and not cell.is_blank())
+    if has_values and not is_read { skipped_columns.push(headings[at].trim()) }
+  }
+
+  Sheet { companies, nameless_rows: filled.size - companies.size, skipped_columns }
 }
 
 fn read_row(row: [Text], columns: [Field?]) -> Details {

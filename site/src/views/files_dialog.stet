@@ -1,5 +1,6 @@
 // Brings companies in from a spreadsheet, and backs up or replaces the whole book.
 import browser
+import locale
 import router
 import uploads { FileButton }
 import widgets/dialog
@@ -91,6 +92,11 @@ view UnreadableBook(saved: Str) {
 fn add_companies(text: Str) {
   sheet = read_sheet(text)
   var done = "Imported {sheet.companies.size.with_noun("company", "companies")}"
+  skipped = sheet.skipped_columns.map(heading => "“{heading}”")
+  if not skipped.is_empty() {
+    done += ", without the {if skipped.size == 1 { "column" } else { "columns" }} {locale.list(skipped)}"
+  }
+
   if sheet.nameless_rows > 0 {
     done += ", and skipped {sheet.nameless_rows.with_noun("row", "rows")} with no name"
   }
