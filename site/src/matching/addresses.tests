@@ -17,3 +17,8 @@ expect compare("12 Oak Ave", "12 Oak Ave", cities: ("Salem", "Bend")) is none
 expect plain_website(" HTTPS://www.Acme.example/") == "acme.example"
 expect plain_website("social.example/acme") == "social.example/acme"
 expect plain_website("none") is none
+
+expect compare("2nd Floor, 12 Oak Ave", each("12 Oak Ave", "12 Oak Ave, 2nd floor"))
+  == :same_address
+
+expect compare("2nd Floor, 12 Oak Ave", "2nd Floor, 14 Oak Ave") is none
