@@ -22,3 +22,21 @@ expect compare("2nd Floor, 12 Oak Ave", each("12 Oak Ave", "12 Oak Ave, 2nd floo
   == :same_address
 
 expect compare("2nd Floor, 12 Oak Ave", "2nd Floor, 14 Oak Ave") is none
+
+test "wherever its floor and its suite are written, an address is in its own building alone" {
+  units = each(
+    "Suite 4",
+    "#4",
+    "Apt. 4B",
+    "Floor 2",
+    "2nd floor",
+    "Second Fl",
+    "2nd Floor, Suite 4",
+    "Suite 4, Floor 2",
+  )
+  street = each("12 Oak Ave", "12 West 3rd")
+  written = each("{units}, {street}", "{street}, {units}")
+  expect compare(written, each(street, "{street}, {units}")) == :same_address
+  expect compare(written, "{street}, Suite 9") == :same_building
+  expect compare(written, written.replace("12", "14")) is none
+}
