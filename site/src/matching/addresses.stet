@@ -6,32 +6,33 @@ pub type Nearness = same_address | same_building
 pub type Address { street: Text, unit: Text, town: List<Text> }
 
 table abbreviated(word: Str) -> Str {
-  "avenue" or "av"    => "ave"
-  "boulevard"         => "blvd"
-  "court"             => "ct"
-  "drive"             => "dr"
-  "highway"           => "hwy"
-  "lane"              => "ln"
-  "parkway"           => "pkwy"
-  "place"             => "pl"
-  "road"              => "rd"
-  "square"            => "sq"
-  "street" or "saint" => "st"
-  "north"             => "n"
-  "south"             => "s"
-  "east"              => "e"
-  "west"              => "w"
-  "northeast"         => "ne"
-  "northwest"         => "nw"
-  "southeast"         => "se"
-  "southwest"         => "sw"
-  "first"             => "1st"
-  "second"            => "2nd"
-  "third"             => "3rd"
-  "fourth"            => "4th"
-  "fifth"             => "5th"
-  "suite" or "ste" or "apt" or "room" or "floor" or "fl" => "unit"
-  else                => word
+  "avenue" or "av"                    => "ave"
+  "boulevard"                         => "blvd"
+  "court"                             => "ct"
+  "drive"                             => "dr"
+  "highway"                           => "hwy"
+  "lane"                              => "ln"
+  "parkway"                           => "pkwy"
+  "place"                             => "pl"
+  "road"                              => "rd"
+  "square"                            => "sq"
+  "street" or "saint"                 => "st"
+  "north"                             => "n"
+  "south"                             => "s"
+  "east"                              => "e"
+  "west"                              => "w"
+  "northeast"                         => "ne"
+  "northwest"                         => "nw"
+  "southeast"                         => "se"
+  "southwest"                         => "sw"
+  "first"                             => "1st"
+  "second"                            => "2nd"
+  "third"                             => "3rd"
+  "fourth"                            => "4th"
+  "fifth"                             => "5th"
+  "suite" or "ste" or "apt" or "room" => "unit"
+  "fl"                                => "floor"
+  else                                => word
 }
 
 fn short_words(text: Str) -> List<Text> { plain_words(text).map(word => "{abbreviated(word)}") }
@@ -39,18 +40,28 @@ fn short_words(text: Str) -> List<Text> { plain_words(text).map(word => "{abbrev
 // Returns none if there's too little to go on, as with a blank or "n/a".
 pub fn Address.read(typed_street: Str, city: Str) -> Address? {
   var words = short_words(typed_street.replace("#", " unit "))
-  unit = take_unit(edit words)
+  floor = take_number(edit words, "floor")
+  suite = take_number(edit words, "unit")
+  unit = if suite.is_empty() { floor } else { suite }
   street = words.join(" ")
   if words.size < 2 or street.size < 5 { return none }
   Address { street, unit, town: short_words(city.cut(',').0) }
 }
 
 // The number follows its word in "Suite 4", and comes before it in "4th floor".
-fn take_unit(edit words: List<Text>) -> Text {
-  at = words.find_last_where(word => word == "unit") else return ""
-  unit = words.remove(if at + 1 < words.size { at + 1 } else { max(at - 1, 0) })
-  words.retain(word => word != "unit")
-  unit
+fn take_number(edit words: List<Text>, kind: Str) -> Text {
+  at = words.find_last_where(word => word == kind) else return ""
+  words_after = words.size - at - 1
+
+  // In "12 W 3rd, floor 2", the ordinal is the street's.
+  is_ordinal_floor = kind == "floor" and at > 0 and is_ordinal(words[at - 1]) and words_after > 1
+  number = words.remove(if words_after == 0 or is_ordinal_floor { max(at - 1, 0) } else { at + 1 })
+  words.retain(word => word != kind)
+  number
+}
+
+fn is_ordinal(word: Str) -> Bool {
+  ["st", "nd", "rd", "th"].any(ending => word.strip_suffix(ending)?.to_int() is not none)
 }
 
 // A unit or a town that's left out doesn't count against a match.
