@@ -1,3 +1,5 @@
+import random
+
 fn matches_in(entries: [Details]) -> List<Match> {
   find_matches(profiles_of(List.filled_by(entries.size, at => (CompanyId(at), entries[at]))))
 }
@@ -106,4 +108,15 @@ fn expect_every_pair(entries: [Details]) {
   }
 
   expect Set.of(matches_in(entries)) == Set.of(expected)
+}
+
+test "two thousand names that end alike are compared in good time" {
+  set_time_limit(15s)
+  var dice = random.new(1)
+  entries = List.filled_by(2000, _ => {
+    word = List.filled_by(8, _ => "{Char(u8(97 + dice.below(26)))}").join("")
+    Details { name: "{word} International Property Management Services" }
+  })
+
+  expect matches_in(entries + [Details { name: "x{entries[0].name}" }]).size == 1
 }
