@@ -1,5 +1,5 @@
 // Whether two company names could be the same name.
-import ./words { begins_with, count_slips, letters_of, plain_words }
+import ./words { begins_with, is_within_slips, letters_of, plain_words }
 
 pub type Likeness = same | reordered | misspelled | shortened | initials
 
@@ -83,7 +83,7 @@ fn Name.is_misspelling_of(self, other: Name) -> Bool {
   allowed = slips_allowed(min(@letters.size, other.letters.size))
   (@letters.size - other.letters.size).abs() <= allowed
     and (@start() == other.start() or @end() == other.end())
-    and count_slips(@letters, other.letters) <= allowed
+    and is_within_slips(@letters, other.letters, allowed)
     // "Studio 54" isn't a slip for "Studio 55".
     and @letters.filter(it => it.is_digit()) == other.letters.filter(it => it.is_digit())
 }

@@ -15,24 +15,27 @@ pub fn begins_with(words: [Text], start: [Text]) -> Bool {
   start.size <= words.size and words[..start.size] == start
 }
 
-// The fewest slips that turn one spelling into the other. A slip is a letter that's added, dropped
-// or changed, or two neighbors that are swapped.
-pub fn count_slips(from: [Char], to: [Char]) -> Int {
-  var two_back = List<Int>(), previous = List.filled_by(to.size + 1, j => j)
-  for i, letter in from {
-    var row = List.filled(to.size + 1, i + 1)
-    for j, other in to {
-      var slips = min(previous[j + 1], row[j]) + 1
-      slips = min(slips, previous[j] + (if letter == other { 0 } else { 1 }))
-      is_swap = i > 0 and j > 0 and letter == to[j - 1] and from[i - 1] == other
-      row[j + 1] = if is_swap { min(slips, two_back[j - 1] + 1) } else { slips }
-    }
+// A slip is a letter that's added, dropped or changed, or two neighbors that are swapped. Most
+// pairs are nothing alike, and this gives up on those within a few letters.
+pub fn is_within_slips(from: [Char], to: [Char], allowed: Int) -> Bool {
+  rest_is_within(from, 0, to, 0, allowed)
+}
 
-    two_back = previous
-    previous = row
+// Compares `from[i..]` with `to[j..]`.
+fn rest_is_within(from: [Char], take i: Size, to: [Char], take j: Size, allowed: Int) -> Bool {
+  if ((from.size - i) - (to.size - j)).abs() > allowed { return false }
+  while i < from.size and j < to.size and from[i] == to[j] {
+    i += 1
+    j += 1
   }
 
-  previous[to.size]
+  if i == from.size or j == to.size { return true }
+  if allowed == 0 { return false }
+  is_swap = from.get(i + 1) == to[j] and to.get(j + 1) == from[i]
+  rest_is_within(from, i + 1, to, j + 1, allowed - 1)
+    or rest_is_within(from, i + 1, to, j, allowed - 1)
+    or rest_is_within(from, i, to, j + 1, allowed - 1)
+    or (is_swap and rest_is_within(from, i + 2, to, j + 2, allowed - 1))
 }
 
 pub fn letters_of(text: Str) -> List<Char> {
@@ -42,6 +45,3 @@ pub fn letters_of(text: Str) -> List<Char> {
 }
 
 expect plain_words("  O’Neil-Café, L.L.C.") == ["oneil", "cafe", "llc"]
-expect count_slips(letters_of("kitten"), letters_of("sitting")) == 3
-expect count_slips(letters_of("freight"), letters_of("frieght")) == 1
-expect count_slips(letters_of(""), letters_of("ab")) == 2
