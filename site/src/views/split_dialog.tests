@@ -146,3 +146,9 @@ test "two tabs can't both make the same split, and Undo takes back its mark too"
   other.click("Split companies")
   expect one.texts(css("nav .count")) == ["6"]
 }
+
+test "the day of a merge can be read without a mouse" {
+  tab = open_tab("/merges")
+  exact = tab.attribute(css("time"), "title") else panic("the time has no title")
+  expect tab.has_text(css("table"), exact)
+}
