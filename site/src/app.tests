@@ -76,3 +76,10 @@ test "nothing is asked on a move within the page, or once the work is saved or c
   tab.reload()
   expect tab.browser_messages().is_empty()
 }
+
+test "nothing is said only in a title, which a keyboard can't reach" {
+  tab = begin(each(Work.new_note, Work.split))
+  expect tab.count(css("[title]:not(time)")) == 0
+  lines = tab.texts(css(":has(> time)"))
+  expect not lines.is_empty() and lines.all(line => line.contains("AM") or line.contains("PM"))
+}
