@@ -3,14 +3,13 @@ import avatar { Avatar }
 import icons { Icon }
 import locale
 import unicode
-import widgets/relative_time { RelativeTime }
 import widgets/tabs
 import ../rules/details { CompanyId }
 import ../rules/records { Contact, Content, Deal, RecordId }
 import ../rules/rows { ContactRow, DealRow, NoteRow, note_rows }
 import ../store
 import ./dialogs
-import ./parts { StageBadge, dotted, money }
+import ./parts { StageBadge, When, dotted, money }
 import ./record_forms { RecordButtons }
 
 type Tab = contacts | deals | notes
@@ -104,7 +103,7 @@ view Notes(notes: [NoteRow]) {
         <div>
           <p class="note">{note.text}</p>
           <small>
-            <RelativeTime at={note.added} is_past={true}/>
+            <When at={note.added}/>
             if not origin(note.id).is_empty() { " · {origin(note.id)}" }
           </small>
         </div>

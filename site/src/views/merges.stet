@@ -2,7 +2,6 @@
 import fields
 import icons { Icon }
 import extra/data_table
-import widgets/relative_time { RelativeTime }
 import ../app { Frame }
 import ../rules/changes { Merge }
 import ../rules/details { CompanyId }
@@ -10,6 +9,7 @@ import ../rules/rows { aliases }
 import ../rules/split_plan { questions_for }
 import ../store
 import ./dialogs
+import ./parts { When }
 
 data MergeRow { absorbed: CompanyId, name: Text, survivor: Text, at: Moment, newer: Int }
 pub MergeRow is fields.Fields
@@ -50,7 +50,7 @@ view Merges() at "/merges" in Frame {
           "survivor" => <a href="/companies/{Int(store.book.survivor(row.absorbed))}">
             {row.survivor}
           </a>
-          "at" => <RelativeTime at={row.at} is_past={true}/>
+          "at" => <When at={row.at}/>
           "actions" => <SplitButton absorbed={row.absorbed}/>
           else => "{@table.cell_text(row, field)}"
         }
@@ -72,7 +72,7 @@ pub view MergeNotices(company: CompanyId) {
       <div>
         <strong>{store.book.name(merge.absorbed)}</strong>
         " was merged in "
-        <RelativeTime at={merge.at} is_past={true}/>
+        <When at={merge.at}/>
         if merge.taken.has(:name) and not @other_names.is_empty() {
           <small>"Also entered as {@other_names}"</small>
         }

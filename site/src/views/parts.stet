@@ -4,6 +4,7 @@ import icons { Icon }
 import locale
 import router
 import extra/panes { Pane, Panes }
+import widgets/relative_time { RelativeTime }
 import ../rules/details { CompanyId, Field }
 import ../rules/records { Dollars, Stage }
 import ../store
@@ -75,6 +76,12 @@ pub view CompanyLink(id: CompanyId) {
 
 pub view StageBadge(stage: Stage) {
   <span class="badge stage stage-{stage.name}">{stage.label}</span>
+}
+
+// RelativeTime only has the date as its title, which needs a mouse.
+pub view When(at: Moment) {
+  <RelativeTime at={at} is_past={true}/>
+  <span class="muted">" ({locale.date_time(at)})"</span>
 }
 
 pub view Blank() { <span class="muted">"—"</span> }

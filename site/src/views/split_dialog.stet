@@ -1,13 +1,12 @@
 // Separates a company from the one that it was merged into, and asks who gets the newer records.
 import avatar { Avatar }
-import widgets/relative_time { RelativeTime }
 import ../rules/book { Answers }
 import ../rules/details { CompanyId, Details, Field }
 import ../rules/filing { Side }
 import ../rules/split_plan { Preview, Question, Subject, carry_out, preview, questions_for }
 import ../store
 import ./dialogs { FormDialog }
-import ./parts { dotted, money }
+import ./parts { When, dotted, money }
 
 pub view SplitDialog(leaving: CompanyId) {
   var answers: Answers = Map()
@@ -111,7 +110,7 @@ view Prompt(question: Question, labels: [Details], answer: Side?, on.answer: Sid
 
   <div class="picker-row" role="group" aria-label={title}>
     <div class="named">
-      <div>{title}<small>"{kind} · "<RelativeTime at={question.at} is_past={true}/></small></div>
+      <div>{title}<small>"{kind} · "<When at={question.at}/></small></div>
     </div>
     for at, label in labels key at {
       side = Side.all[at]

@@ -17,8 +17,9 @@ fn answer(tab: BrowserTab, question: Int, name: Str) {
 
 test "a split asks about each newer record, and returns the originals by itself" {
   tab = begin_split()
+  merged_at = tab.attribute(css("td time"), "title") else ""
   expect tab.texts(css("td"))[..4]
-    == ["Harbour Light Hotel", "Harbor Light Hotel", "1 month ago", "4"]
+    == ["Harbour Light Hotel", "Harbor Light Hotel", "1 month ago ({merged_at})", "4"]
   expect tab.texts(css(".gets")) == ["1 contact, 1 deal and 1 note", "1 contact and 1 deal"]
   answer(tab, 1, "Harbour Light Hotel")
   answer(tab, 2, "Harbor Light Hotel")
@@ -68,7 +69,8 @@ test "a merge is split three weeks later, from under another one" {
   expect later.texts(css("[role=tab]")) == ["Contacts (1)", "Deals (1)", "Notes (1)"]
   later.click("Kestrel Freight, Inc.")
   expect later.texts(css("[role=tab]")) == ["Contacts (2)", "Deals (2)", "Notes (2)"]
-  expect later.texts(css(".merged div")) == ["Kestrel was merged in 3 weeks ago"]
+  merged_at = later.attribute(css(".merged time"), "title") else ""
+  expect later.texts(css(".merged div")) == ["Kestrel was merged in 3 weeks ago ({merged_at})"]
 }
 
 test "a split from under a later merge marks the two companies that the dialog shows" {
