@@ -68,6 +68,21 @@ pub fn carry_out(edit book: Book, leaving: CompanyId, answers: Answers, marks_di
   claim succeeds == (before.forwarding.is_merged(leaving) and before.is_answered(leaving, answers))
   claim if succeeds { book.stands(leaving) }
 
+  // The button does what the split does: originals go home, and the rest go where they're told.
+  claim if succeeds {
+    every id, record in before.records {
+      goes = if record.filing.is_newer_than_merge(leaving) {
+        answers.get(id) == :leaves
+      } else {
+        before.forwarding.is_within(record.filing.home, leaving)
+      }
+
+      book.records.get(id) is some(after)
+        and after.content == record.content
+        and book.owner(after) == if goes { leaving } else { before.owner(record) }
+    }
+  }
+
   // The mark is on the two companies that the split leaves, and only if it was asked for.
   claim if succeeds and marks_different { book.different.has((before.survivor(leaving), leaving)) }
   claim every pair in book.different {
