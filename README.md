@@ -17,7 +17,7 @@ The first visit opens a sample book, with duplicates to merge and a mistaken mer
 - **Duplicates** shows pairs whose names, phones, addresses or websites look alike, and says why. Merge a pair, or mark it as different. For any other pair, choose "Merge with…" in a company's menu.
 - **Merges** lists every merge. Any one can be split, even from under later ones. You're asked who gets each contact, deal, note and edit of a company's field that's newer than the merge.
 - **Import and backup** reads companies from CSV, downloads or restores the whole book, and starts an empty one. An import names the columns that it leaves out, and refuses a sheet that has more cells in a row than it has headings.
-- Ctrl+K or ⌘K searches everything, and shows the other shortcuts. The latest change can be undone from its notice.
+- Ctrl+K or ⌘K searches companies, contacts and deals by name, and shows the other shortcuts. The latest change can be undone from its notice.
 
 ## The rules, and how they're kept
 
@@ -32,6 +32,7 @@ These are **proved** of the book:
 - **Splitting returns every original record to its original company.** After a merge, any further edits and merges, and its split, each record from before the merge is back with its company, or with whatever that has since been merged into.
 - **A split gives each company its own field values back,** after any further edits and merges. That leaves out a field that the company took in a later merge, or whose newer edit its side is given.
 - A split loses no record or edit, and files each newer one where it's told. It marks the two companies that it leaves if it's asked to, and otherwise marks nothing.
+- Saving an edit of a company, contact, deal or note erases no change that the form hadn't seen.
 - No change that's saved takes back an id, not even Undo, Restore or Start over. So an old link never opens a company that's added later.
 - Every method of Book, including one that's added later, keeps the marks, and changes nothing if it refuses. Only those that are named in book.stet may delete, rewrite or move a record.
 
@@ -48,10 +49,17 @@ This is **checked at run time:** a backup or a saved book is refused when it's r
 
 These are **only tested:**
 
-- Which pairs match, their reasons and their order.
+- Which pairs match, their reasons and their order, and that a value that lost in a merge is still compared.
 - Just where records and values end up when several merges are split in any order, and the values in a split's preview. Random runs of notes, edits, marks, merges and splits are compared with a plain model.
 - That a backup reads back as it was written, and that one from the first version is still restored.
-- Everything else that the page draws and does: its lists and totals, the dialogs, links, saving, two tabs at once, Undo and imports. The largest book tried has 1,000 companies and 3,000 records.
+- Everything else that the page draws and does: its lists and totals, the dialogs, links, saving, two tabs at once, Undo and imports. The largest book in a page test has 1,000 companies and 3,000 records. Matching slows with the square of the names that start or end alike, and an import of 5,000 in four trades takes about 4 seconds.
+
+## Questions for the owner
+
+- **Should a split from under a later merge be able to blank a field?** Say that Acme takes its only phone from Birch, and Cedar later picks that phone over its own. When Birch is split off, Cedar shows Acme's blank, and its own phone stays hidden until Acme is split off too. It could go back to Cedar's own at once.
+- **Should a split's mark cover every entry that stays?** If Birch and Cedar are one customer and both were merged into Acme by mistake, splitting Birch off marks it against Cedar too. It could mark just the pair that was merged.
+- **Should a link work across browsers?** Ids come from a counter, so a link from a colleague's book, or one from before their backup was restored, can open another company. Random ids would end that.
+- **Should Escape and Delete company ask first?** Escape discards a form, as Cancel does. A company with no records is deleted at once, with Undo.
 
 ## Where the brief was silent
 
@@ -63,6 +71,7 @@ These are **only tested:**
 - The book is saved in one browser, which allows about 5 MB, so a team shares it by backup, and a link only works with that book. A form saves just the fields that were changed in it. If another tab has changed one of those too, the save is refused and the form stays open.
 - A half-written note, a form with entries and a change that the browser had no room for are only in their tab, so the browser is told to ask before it closes or reloads. A phone may not ask.
 - A backup that contradicts itself is refused whole, and isn't repaired. A saved book that can't be read gives way to the sample, and can be downloaded from Import and backup.
+- The chart of deals by stage can't be drawn once a stage passes about $900 trillion.
 - Amounts are in dollars, and the abbreviations that matching knows are English.
 
 ## Stet's parts
