@@ -121,10 +121,12 @@ pub view Pipeline() {
         total = stage_total(store.deals, stage)
         <div class="stage-{stage.name}">
           <dt>{stage.label}</dt>
-          <dd class="track"><div style.width="{total.units * 100 / max(@largest, 1)}%"></div></dd>
+          <dd class="track"><div style.width="{percent(total.units, @largest)}%"></div></dd>
           <dd class="number">{money(total)}</dd>
         </div>
       }
     </dl>
   </section>
 }
+
+fn percent(share: Int, whole: Int) -> Int { share * 100 / max(whole, 1) }

@@ -19,3 +19,8 @@ test "deals can be filtered by stage" {
   tab.click(css("label, [role=menuitemcheckbox], [role=option]", showing: "Lost"))
   expect tab.texts(css(".row-link")) == ["Walk-in cooler alarms"]
 }
+
+test "the largest stage fills its bar, however large it is" {
+  total = each(1, 100_000_000_000_000_000, Int.max_value())
+  expect percent(total, total) == 100 and percent(0, total) == 0
+}
