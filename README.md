@@ -71,7 +71,6 @@ These are **only tested:**
 - The book is saved in one browser, which allows about 5 MB, so a team shares it by backup, and a link only works with that book. A form saves just the fields that were changed in it. If another tab has changed one of those too, the save is refused and the form stays open.
 - A half-written note, a form with entries and a change that the browser had no room for are only in their tab, so the browser is told to ask before it closes or reloads. A phone may not ask.
 - A backup that contradicts itself is refused whole, and isn't repaired. A saved book that can't be read gives way to the sample, and can be downloaded from Import and backup.
-- The chart of deals by stage can't be drawn once a stage passes about $900 trillion.
 - Amounts are in dollars, and the abbreviations that matching knows are English.
 
 ## Stet's parts

@@ -129,4 +129,4 @@ pub view Pipeline() {
   </section>
 }
 
-fn percent(share: Int, whole: Int) -> Int { share * 100 / max(whole, 1) }
+fn percent(share: Int, whole: Int) -> Int { Int(i128(share) * 100 / max(whole, 1)) }
