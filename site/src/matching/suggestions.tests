@@ -2,6 +2,7 @@ import random
 import ../rules/details { Field }
 import ../rules/helpers { now }
 import ../rules/rows { aliases }
+import ../rules/split_plan { carry_out }
 
 fn suggested(book: Book) -> List<(CompanyId, CompanyId)> {
   found = matches.find_matches(matches.profiles_of(entries_to_compare(book)))
@@ -84,4 +85,54 @@ test "whatever a merge picks, it hides no other duplicate and no name" (seed: u3
       expect names_of(before, id).all(name => names_of(book, book.survivor(id)).has(name))
     }
   }
+}
+
+fn three_with_one_website() -> (Book, CompanyId, CompanyId, CompanyId) {
+  var book = Book()
+  acme = book.add_company(Details { name: "Acme", website: "same.example" })
+  birch = book.add_company(Details { name: "Birch", website: "same.example" })
+  cedar = book.add_company(Details { name: "Cedar", website: "same.example" })
+  (book, acme, birch, cedar)
+}
+
+test "two duplicates that are split off from one company are suggested" {
+  var book = Book()
+  tools = book.add_company(Details { name: "Acme Tools" })
+  tool = book.add_company(Details { name: "Acme Tool" })
+  tool_inc = book.add_company(Details { name: "Acme Tool Inc" })
+  book.merge(tools, tool_inc, [], now)
+  book.merge(tools, tool, [], now)
+  carry_out(edit book, tool_inc, Map(), true)
+  expect suggested(book).is_empty()
+  carry_out(edit book, tool, Map(), true)
+  expect suggested(book) == [(tool, tool_inc)]
+  expect book.different_pairs() == [(tools, tool_inc), (tools, tool)]
+}
+
+test "a split marks the company that it was merged into, as well as the one that stays" {
+  var (book, acme, birch, cedar) = three_with_one_website()
+  book.merge(acme, birch, [], now)
+  book.merge(cedar, acme, [], now)
+  carry_out(edit book, birch, Map(), true)
+  carry_out(edit book, acme, Map(), false)
+  expect suggested(book) == [(acme, cedar)]
+  expect book.different_pairs() == [(cedar, birch), (acme, birch)]
+}
+
+test "a split doesn't mark an entry that leaves inside another" {
+  var (book, acme, birch, cedar) = three_with_one_website()
+  book.merge(acme, birch, [], now)
+  book.merge(cedar, acme, [], now)
+  carry_out(edit book, acme, Map(), true)
+  expect suggested(book).is_empty()
+  carry_out(edit book, birch, Map(), true)
+  expect suggested(book) == [(birch, cedar)]
+}
+
+test "a mark that's made by hand still covers an entry that's split off later" {
+  var (book, acme, birch, cedar) = three_with_one_website()
+  book.merge(acme, birch, [], now)
+  book.mark_different(acme, cedar)
+  carry_out(edit book, birch, Map(), false)
+  expect suggested(book) == [(acme, birch)]
 }

@@ -1,5 +1,6 @@
 import json
 import test_tabs { BrowserTab, css, open_tab, role, wait }
+import ../rules/book { Book }
 import ../rules/details { Details }
 import ../rules/helpers { now, two_companies }
 
@@ -90,6 +91,25 @@ test "a split from under a later merge marks the two companies that the dialog s
   tab.visit("/duplicates")
   expect tab.texts(css(".marked li")).join("|") == if is_marked { "Cedar isn’t Birch" } else { "" }
   expect tab.texts(css(".pair .named a")).join("|") == if is_marked { "" } else { "Birch|Cedar" }
+}
+
+test "two duplicates that were both merged by mistake aren't listed as different" {
+  var book = Book()
+  tools = book.add_company(Details { name: "Acme Tools" })
+  tool = book.add_company(Details { name: "Acme Tool" })
+  tool_inc = book.add_company(Details { name: "Acme Tool Inc" })
+  for absorbed in [tool_inc, tool] { book.merge(tools, absorbed, [], now) }
+  tab = open_tab("/merges")
+  tab.store(:unsent, "book", json.encode(book))
+  for name in ["Acme Tool Inc", "Acme Tool"] {
+    tab.click("Split off {name}")
+    tab.click("Split companies")
+  }
+
+  tab.visit("/duplicates")
+  expect tab.texts(css(".marked li"))
+    == ["Acme Tools isn’t Acme Tool Inc", "Acme Tools isn’t Acme Tool"]
+  expect tab.texts(css(".pair .named a")) == ["Acme Tool", "Acme Tool Inc"]
 }
 
 test "a note that another tab adds during a split is asked about too" {
