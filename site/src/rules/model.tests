@@ -179,8 +179,11 @@ fn split_both(
   }
 
   staying = model.survivor(leaving)
+  if marks_different {
+    for other in [model.merges[leaving].kept, staying] { model.marks.add((other, leaving)) }
+  }
+
   model.split(leaving, answers)
-  if marks_different { model.mark(staying, leaving) }
   expect preview(book, leaving, answers, :stays)?.details == model.details(staying)
   expect preview(book, leaving, answers, :leaves)?.details == model.details(leaving)
   carry_out(edit book, leaving, answers, marks_different)

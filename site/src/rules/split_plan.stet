@@ -83,13 +83,15 @@ pub fn carry_out(edit book: Book, leaving: CompanyId, answers: Answers, marks_di
     }
   }
 
-  // The mark is on the two companies that the split leaves, and only if it was asked for.
-  claim if succeeds and marks_different { book.different.has((before.survivor(leaving), leaving)) }
-  claim every pair in book.different {
-    before.different.has(pair)
-      or (marks_different
-        and book.survivor(pair.0) == before.survivor(leaving)
-        and book.survivor(pair.1) == leaving)
+  // If it's asked to, it marks the company that leaves against the one that it was merged into and
+  // the one that stays. Nobody has compared any other pair.
+  claim every one: CompanyId {
+    every other: CompanyId {
+      is_compared = other == leaving
+        and (one == before.forwarding.keeper(leaving) or one == before.survivor(leaving))
+      book.different.has((one, other))
+        == (before.different.has((one, other)) or (succeeds and marks_different and is_compared))
+    }
   }
 
   staying = book.survivor(leaving)
