@@ -27,14 +27,14 @@ These are **proved** of the book:
 
 - **Merging never loses a contact, deal or note.** The survivor has every record of both, unaltered, and the values that were picked. Every record belongs to a company that's listed, is in the rows that the lists are drawn from, and only leaves the book when it's deleted.
 - **A link to either old company opens the survivor,** through any number of merges.
-- **A pair marked as different is never suggested again,** whatever is edited, merged or split afterward. That goes for every entry that's merged into either, and no other entry is marked. Any other match that the matcher finds between two separate companies is suggested.
+- **A pair marked as different is never suggested again,** whatever is edited, merged or split afterward. “They’re different” covers every entry that's merged into either, and no other. Any other match that the matcher finds between two separate companies is suggested.
 - **Any merge can be split.** Every hidden company has its merge on the list, and a split is accepted exactly when each newer record and edit has an answer. Those are just what the dialog is given to ask.
 - **Splitting returns every original record to its original company.** After a merge, any further edits and merges, and its split, each record from before the merge is back with its company, or with whatever that has since been merged into.
 - **A split gives each company its own field values back,** after any further edits and merges. That leaves out a field that the company took in a later merge, or whose newer edit its side is given.
-- A split loses no record or edit, and files each newer one where it's told. It marks the two companies that it leaves if it's asked to, and otherwise marks nothing.
+- A split loses no record or edit, and files each newer one where it's told. If it's asked to, it marks the company that leaves against the one that it was merged into and the one that stays. It marks no other pair.
 - Saving an edit of a company, contact, deal or note erases no change that the form hadn't seen.
 - No change that's saved takes back an id, not even Undo, Restore or Start over. So an old link never opens a company that's added later.
-- Every method of Book, including one that's added later, keeps the marks, and changes nothing if it refuses. Only those that are named in book.stet may delete, rewrite or move a record.
+- Every method of Book, including one that's added later, keeps the marks, and changes nothing if it refuses. Only those that are named in book.stet may add a mark, or delete, rewrite or move a record.
 
 One rule is proved of the page itself, on Stet's experimental model of pages: no handler deletes a single record until a confirmation has been accepted.
 
@@ -57,15 +57,15 @@ These are **only tested:**
 ## Questions for the owner
 
 - **Should a split from under a later merge be able to blank a field?** Say that Acme takes its only phone from Birch, and Cedar later picks that phone over its own. When Birch is split off, Cedar shows Acme's blank, and its own phone stays hidden until Acme is split off too. It could go back to Cedar's own at once.
-- **Should a split's mark cover every entry that stays?** If Birch and Cedar are one customer and both were merged into Acme by mistake, splitting Birch off marks it against Cedar too. It could mark just the pair that was merged.
 - **Should a link work across browsers?** Ids come from a counter, so a link from a colleague's book, or one from before their backup was restored, can open another company. Random ids would end that.
 - **Should Escape and Delete company ask first?** Escape discards a form, as Cancel does. A company with no records is deleted at once, with Undo.
 
 ## Where the brief was silent
 
 - Undo, Restore and Start over put another book in this one's place, so the rules don't reach across them. They're the only ways to take back a mark. A marked pair can still be merged by hand, after a warning.
-- A mark covers every entry that's merged into either company, and follows each one through later merges and splits.
-- A split marks its pair as different, unless its box is unticked.
+- “They’re different” marks every entry that's merged into one company against every entry of the other.
+- Unless its box is unticked, a split marks the company that leaves against the one that it was merged into, and against the one that stays, if that's another. It marks no other entry on either side.
+- A mark follows its two entries through later merges and splits.
 - An original record that was corrected while merged goes back with its corrections, and one that was deleted stays deleted.
 - A record can't be moved to another company, except by a merge or a split. A company can only be deleted when it has no records and no merges.
 - The book is saved in one browser, which allows about 5 MB, so a team shares it by backup, and a link only works with that book. A form saves just the fields that were changed in it. If another tab has changed one of those too, the save is refused and the form stays open.

@@ -82,7 +82,7 @@ pub type Book {
       if Int(id) < old @next_id { (old @records).get(id)?.filing == record.filing }
     }
   }
-  claim every method except [mark_different] { identical(@different, old @different) }
+  claim every method except [mark_different, mark_entries] { identical(@different, old @different) }
   claim every method except [merge, split] { identical(@forwarding, old @forwarding) }
   claim every method except [edit_field, merge, split] { identical(@changes, old @changes) }
 

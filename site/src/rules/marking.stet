@@ -36,6 +36,19 @@ pub fn Book.mark_different(edit self, first: CompanyId, second: CompanyId) {
   prove every pair in pairs { @different.has(pair) }
 }
 
+// Marks just these two entries, and none that's been merged with either.
+pub fn Book.mark_entries(edit self, one: CompanyId, other: CompanyId) {
+  claim succeeds == (@entered.has(one) and @entered.has(other) and one != other)
+  claim identical(self, Book { ..old self, different: @different })
+  claim every pair: (CompanyId, CompanyId) {
+    @different.has(pair) == ((old @different).has(pair) or (succeeds and pair == (one, other)))
+  }
+
+  if not @entered.has(one) or not @entered.has(other) { fail Refusal.no_such_company }
+  if one == other { fail Refusal.not_separate }
+  if not @different.has((one, other)) { @different.push((one, other)) }
+}
+
 fn pair_up(firsts: [CompanyId], seconds: [CompanyId]) -> List<(CompanyId, CompanyId)> {
   claim every one in firsts {
     every other in seconds { result.has((one, other)) }

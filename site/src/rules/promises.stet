@@ -19,6 +19,7 @@ pub type Step =
   | rewrite_record(RecordId, seen: Content, typed: Content)
   | remove_record(RecordId)
   | mark_different(CompanyId, CompanyId)
+  | mark_entries(CompanyId, CompanyId)
   | merge(CompanyId, CompanyId, List<Field>, Moment)
   | split(CompanyId, Answers)
 
@@ -70,6 +71,7 @@ fn take_step(edit book: Book, step: Step) {
     :rewrite_record(id, seen, typed) => book.rewrite_record(id, seen, typed)
     :remove_record(id) => book.remove_record(id)
     :mark_different(first, second) => book.mark_different(first, second)
+    :mark_entries(one, other) => book.mark_entries(one, other)
     :merge(kept, absorbed, taken, at) => book.merge(kept, absorbed, taken, at)
     :split(leaving, answers) => book.split(leaving, answers)
   }

@@ -1,5 +1,5 @@
 // What the split dialog asks, what it shows of the outcome, and what its button does.
-import ./book { Answers, Book }
+import ./book { Answers, Book, Refusal }
 import ./changes { Edit }
 import ./details { CompanyId, Details }
 import ./filing { Side }
@@ -94,7 +94,11 @@ pub fn carry_out(edit book: Book, leaving: CompanyId, answers: Answers, marks_di
     }
   }
 
+  keeper = book.forwarding.keeper(leaving) else fail Refusal.not_merged
   staying = book.survivor(leaving)
   book.split(leaving, answers)
-  if marks_different { book.mark_different(staying, leaving) }
+  if marks_different {
+    book.mark_entries(staying, leaving)
+    book.mark_entries(keeper, leaving)
+  }
 }
