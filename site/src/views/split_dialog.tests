@@ -112,6 +112,23 @@ test "two duplicates that were both merged by mistake aren't listed as different
   expect tab.texts(css(".pair .named a")) == ["Acme Tool", "Acme Tool Inc"]
 }
 
+test "when a picked phone leaves, the preview and the page show the company's own" {
+  var book = Book()
+  acme = book.add_company(Details { name: "Acme" })
+  birch = book.add_company(Details { name: "Birch", phone: "503 555 0111" })
+  cedar = book.add_company(Details { name: "Cedar", phone: "503 555 0333" })
+  book.merge(acme, birch, [:phone], now)
+  book.merge(cedar, acme, [:phone], now)
+  tab = open_tab("/merges")
+  tab.store(:unsent, "book", json.encode(book))
+  tab.click("Split off Birch")
+  expect tab.texts(css(".side-card strong")) == ["Cedar", "Birch"]
+  expect tab.texts(css(".side-card dd:not(.gets)")) == ["503 555 0333", "503 555 0111"]
+  tab.click("Split companies")
+  tab.visit("/companies/{Int(cedar)}")
+  expect tab.texts(css(".facts dd"))[0] == "503 555 0333"
+}
+
 test "a note that another tab adds during a split is asked about too" {
   tab = begin_split()
   tab.click("Give all to Harbor Light Hotel")

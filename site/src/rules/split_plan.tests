@@ -1,0 +1,91 @@
+import ./details { Field }
+import ./helpers { now }
+
+// Acme, Birch and Cedar, with these values in one field.
+fn three_companies(
+  values: [Str],
+  field: Field = :phone,
+) -> (Book, CompanyId, CompanyId, CompanyId) {
+  var book = Book()
+  ids = List.filled_by(3, at => book.add_company(Details.from(it => {
+    if it == field { values[at] } else if it == :name { ["Acme", "Birch", "Cedar"][at] } else { "" }
+  })))
+
+  (book, ids[0], ids[1], ids[2])
+}
+
+test "a pick that a split leaves blank gives way to the kept company's value" (field: Field) {
+  var (book, acme, birch, cedar) =
+    three_companies(["", "503 555 0111", "503 555 0333"], field: field)
+  book.merge(acme, birch, [field], now)
+  book.merge(cedar, acme, [field], now)
+  expect preview(book, birch, Map(), :stays)?.details.get(field) == "503 555 0333"
+  expect preview(book, birch, Map(), :leaves)?.details.get(field) == "503 555 0111"
+  book.split(birch, Map())
+  expect book.value(cedar, field) == "503 555 0333" and book.value(birch, field) == "503 555 0111"
+  book.split(acme, Map())
+  expect book.value(acme, field) == "" and book.value(cedar, field) == "503 555 0333"
+}
+
+test "a pick that a split changes to another value stays picked" {
+  var (book, acme, birch, cedar) = three_companies(["503 555 0100", "503 555 0111", "503 555 0333"])
+  book.merge(acme, birch, [:phone], now)
+  book.merge(cedar, acme, [:phone], now)
+  book.split(birch, Map())
+  expect book.value(cedar, :phone) == "503 555 0100"
+}
+
+test "a pick is dropped if the edit that it took is given to the company that leaves" (side: Side) {
+  var (book, acme, birch, cedar) = three_companies(["", "", "503 555 0333"])
+  book.merge(acme, birch, [], now)
+  book.edit_field(acme, :phone, "503 555 0444", now)
+  book.merge(cedar, acme, [:phone], now)
+  book.split(birch, Map.of(book.newer_edits(birch), it => (it.id, side)))
+  expect (book.value(birch, :phone), book.value(cedar, :phone))
+    == if side == :leaves { ("503 555 0444", "503 555 0333") } else { ("", "503 555 0444") }
+}
+
+test "a blank that was picked on purpose stays picked" {
+  var (book, acme, birch, cedar) = three_companies(["", "", "503 555 0333"])
+  book.merge(acme, birch, [], now)
+  book.merge(cedar, acme, [:phone], now)
+  book.split(birch, Map())
+  expect book.value(cedar, :phone) == ""
+}
+
+test "older merges are settled first" {
+  cedars = each("333", "")
+  var (book, acme, birch, cedar) = three_companies(["", "111", cedars])
+  dune = book.add_company(Details { name: "Dune", phone: "444" })
+  for (kept, absorbed) in [(acme, birch), (cedar, acme), (dune, cedar)] {
+    book.merge(kept, absorbed, [:phone], now)
+  }
+
+  book.split(birch, Map())
+  expect book.value(dune, :phone) == if cedars == "" { "444" } else { "333" }
+}
+
+test "a later edit or pick still wins, and the dropped pick doesn't come back from under it" {
+  var (book, acme, birch, cedar) = three_companies(["", "111", "333"])
+  dune = book.add_company(Details { name: "Dune", phone: "444" })
+  book.merge(acme, birch, [:phone], now)
+  book.merge(cedar, acme, [:phone], now)
+  is_edited = each(false, true)
+  book.merge(cedar, dune, if is_edited { [] } else { [:phone] }, now)
+  if is_edited { book.edit_field(cedar, :phone, "444", now) }
+  book.split(birch, Map.of(book.newer_edits(birch), it => (it.id, Side.stays)))
+  expect book.value(cedar, :phone) == "444"
+  book.split(dune, Map.of(book.newer_edits(dune), it => (it.id, Side.leaves)))
+  expect book.value(cedar, :phone) == "333"
+}
+
+test "a pick stays dropped when a later split gives its company a value again" {
+  var (book, acme, birch, cedar) = three_companies(["100", "111", "333"])
+  dune = book.add_company(Details { name: "Dune" })
+  book.merge(acme, dune, [:phone], now)
+  book.merge(acme, birch, [:phone], now)
+  book.merge(cedar, acme, [:phone], now)
+  book.split(birch, Map())
+  book.split(dune, Map())
+  expect book.value(acme, :phone) == "100" and book.value(cedar, :phone) == "333"
+}
