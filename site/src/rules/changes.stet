@@ -55,6 +55,21 @@ pub spec fn own_source(
   }
 }
 
+// Whether the merge that absorbed `company` picked its value of a field.
+pub spec fn is_picked(changes: [Change], company: CompanyId, field: Field) -> Bool {
+  latest = changes.last() else return false
+  if latest is :merged(it) and it.absorbed == company { return it.taken.has(field) }
+  is_picked(changes[..changes.size - 1], company, field)
+}
+
+// Where the value comes from that `company` brings to the merge that absorbed it.
+pub spec fn offered_source(changes: [Change], company: CompanyId, field: Field) -> Source {
+  latest = changes.last() else return :entered(company)
+  earlier = changes[..changes.size - 1]
+  if latest.absorbs(company) { return source_after(earlier, company, field) }
+  offered_source(earlier, company, field)
+}
+
 pub fn find_source(changes: [Change], company: CompanyId, field: Field) -> Source {
   claim result == source_after(changes, company, field)
 

@@ -17,6 +17,7 @@ type Step =
   | add_note(Pick)
   | delete_note(Pick)
   | edit_field(Pick, is_phone: Bool)
+  | clear_phone(Pick)
   | mark(Pick, Pick)
   | merge(Pick, Pick, coin_flips: u8)
   | split(Pick, coin_flips: u8, marks_different: Bool)
@@ -106,6 +107,7 @@ fn Model.merge(edit self, kept: CompanyId, absorbed: CompanyId, taken: [Field]) 
 }
 
 fn Model.split(edit self, leaving: CompanyId, answers: Answers) {
+  before = copy self
   merge = @merges.swap_remove(leaving) else panic("only a merged company is split")
   sent = merge.newer.filter(record => answers[record] == :leaves)
   moving = merge.brought + sent
@@ -119,6 +121,14 @@ fn Model.split(edit self, leaving: CompanyId, answers: Answers) {
   @writes.retain(write => write.origin != :copied_from(leaving))
   for edit write in @writes {
     if write.origin is :typed(id, _) and sent.has(id) { write.company = leaving }
+  }
+
+  // A pick that has turned blank is dropped, oldest first.
+  for write in copy @writes {
+    :copied_from(other) = write.origin else continue
+    if @value(other, write.field) == "" and before.value(other, write.field) != "" {
+      @writes.retain(it => it != write)
+    }
   }
 }
 
@@ -144,6 +154,7 @@ fn take_step(edit book: Book, edit model: Model, step: Step, text: Str) {
       made = book.edits().last() else panic("the edit wasn't recorded")
       model.edit_field(made.id, model.survivor(ids[pick]), field, text)
     }
+    :clear_phone(pick) => take_step(edit book, edit model, :edit_field(pick, true), "")
     :mark(one, other) => {
       (first, second) = (model.survivor(ids[one]), model.survivor(ids[other]))
       if first == second { return }
@@ -214,10 +225,11 @@ fn compare(book: Book, model: Model) {
   }
 }
 
-fn run(steps: [Step]) {
+fn run(steps: [Step], coin_flips: u8) {
   var book = Book(), model = Model {}
-  for name in ["A", "B", "C", "D", "E"] {
-    first = Details.from(field => "{name}'s {field.name}")
+  for at, name in ["A", "B", "C", "D", "E"] {
+    blanks: List<Field> = if is_heads(coin_flips, at) { [:website] } else { [:phone, :street] }
+    first = Details.from(field => if blanks.has(field) { "" } else { "{name}'s {field.name}" })
     model.entered[book.add_company(first)] = first
   }
 
@@ -229,22 +241,28 @@ fn run(steps: [Step]) {
   expect read_backup(write_backup(book)) == book
 }
 
-test "any run of notes, edits, marks, merges and splits agrees with the model" (steps: List<Step>) {
-  run(steps)
+test "any run of notes, edits, marks, merges and splits agrees with the model" (
+  steps: List<Step>,
+  coin_flips: u8,
+) {
+  run(steps, coin_flips)
 }
 
 // Generated lists are mostly too short to split a merge from under several others.
 test "a long run agrees with the model" (seed: u32) {
   var dice = random.new(seed)
-  run(List.filled_by(60, _ => {
+  steps = List.filled_by(60, _ => {
     (one, other, coin_flips) = (dice.below(5), dice.below(5), u8(dice.below(256)))
-    match dice.below(20) {
+    match dice.below(21) {
       0..=2 => Step.add_note(one)
       3 => Step.delete_note(one)
       4..=9 => Step.edit_field(one, other > 0)
       10 => Step.mark(one, other)
       11..=15 => Step.merge(one, other, coin_flips)
+      16 => Step.clear_phone(one)
       else => Step.split(one, coin_flips, other == 0)
     }
-  }))
+  })
+
+  run(steps, u8(dice.below(256)))
 }

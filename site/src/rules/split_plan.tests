@@ -1,3 +1,4 @@
+import random
 import ./details { Field }
 import ./helpers { now }
 
@@ -88,4 +89,27 @@ test "a pick stays dropped when a later split gives its company a value again" {
   book.split(birch, Map())
   book.split(dune, Map())
   expect book.value(acme, :phone) == "100" and book.value(cedar, :phone) == "333"
+}
+
+test "if nobody picks or types a blank, no split blanks a value that a company began with" (
+  seed: u32,
+) {
+  var book = Book(), dice = random.new(seed)
+  ids = List.filled_by(6, at => {
+    book.add_company(Details.from(_ => if dice.below(2) == 0 { "" } else { "Entry {at}" }))
+  })
+
+  for step in 0..40 {
+    (one, other) = (ids[dice.below(6)], book.survivor(ids[dice.below(6)]))
+    if dice.below(4) == 0 {
+      book.edit_field(one, Field.all[dice.below(Field.all.size)], "Edit {step}", now)
+    } else if not book.stands(one) {
+      book.split(one, Map.of(book.newer_edits(one), it => (it.id, Side.all[dice.below(2)])))
+    } else if one != other {
+      taken = Field.all.filter(field => book.value(other, field) != "" and dice.below(4) > 0)
+      book.merge(one, other, taken, now)
+    }
+
+    for id, first in book.entered { expect book.details(id).gaps_filled_by(first).is_empty() }
+  }
 }

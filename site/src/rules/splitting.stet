@@ -64,6 +64,17 @@ pub fn Book.split(edit self, leaving: CompanyId, answers: Answers) {
     }
   }
 
+  // No other merge's pick turns into a blank that hides the kept company's value.
+  claim every company: CompanyId {
+    every field: Field {
+      if is_picked(@changes, company, field) and @offers_blank(@changes, company, field) {
+        before.offers_blank(before.changes, company, field)
+      }
+    }
+  }
+
+  claim if succeeds { before.settles_picks(before.changes, @changes, leaving) }
+
   if not @forwarding.is_merged(leaving) { fail Refusal.not_merged }
   if not @is_answered(leaving, answers) { fail Refusal.unanswered }
   @records = refile_records(@records, leaving, answers, @forwarding)
@@ -106,6 +117,28 @@ pub fn Book.split(edit self, leaving: CompanyId, answers: Answers) {
     if change is :edited(it) {
       fits_after_split(it.filing, leaving, answers.get(it.id), before.forwarding, @forwarding)
     }
+  }
+}
+
+// Every other merge keeps its picks, apart from those that weren't blank and now would be.
+spec fn Book.settles_picks(self, before: [Change], after: [Change], leaving: CompanyId) -> Bool {
+  every company: CompanyId {
+    every field: Field {
+      is_blanked = @offers_blank(after, company, field) and not @offers_blank(before, company, field)
+      is_picked(after, company, field)
+        == (company != leaving and is_picked(before, company, field) and not is_blanked)
+    }
+  }
+}
+
+spec fn Book.offers_blank(self, changes: [Change], company: CompanyId, field: Field) -> Bool {
+  @is_blank(offered_source(changes, company, field), field)
+}
+
+spec fn Book.is_blank(self, source: Source, field: Field) -> Bool {
+  match source {
+    :typed(value) => value.is_empty()
+    :entered(id) => not (@entered.get(id) is some(first) and not first.get(field).is_empty())
   }
 }
 
