@@ -31,6 +31,7 @@ These are **proved** of the book:
 - **Any merge can be split.** Every hidden company has its merge on the list, and a split is accepted exactly when each newer record and edit has an answer. Those are just what the dialog is given to ask.
 - **Splitting returns every original record to its original company.** After a merge, any further edits and merges, and its split, each record from before the merge is back with its company, or with whatever that has since been merged into.
 - **A split gives each company its own field values back,** after any further edits and merges. That leaves out a field that the company took in a later merge, or whose newer edit its side is given.
+- **A split never turns another merge's pick into a blank.** A pick that it would leave blank is dropped, and every other pick stays.
 - A split loses no record or edit, and files each newer one where it's told. If it's asked to, it marks the company that leaves against the one that it was merged into and the one that stays. It marks no other pair.
 - Saving an edit of a company, contact, deal or note erases no change that the form hadn't seen.
 - No change that's saved takes back an id, not even Undo, Restore or Start over. So an old link never opens a company that's added later.
@@ -56,7 +57,6 @@ These are **only tested:**
 
 ## Questions for the owner
 
-- **Should a split from under a later merge be able to blank a field?** Say that Acme takes its only phone from Birch, and Cedar later picks that phone over its own. When Birch is split off, Cedar shows Acme's blank, and its own phone stays hidden until Acme is split off too. It could go back to Cedar's own at once.
 - **Should a link work across browsers?** Ids come from a counter, so a link from a colleague's book, or one from before their backup was restored, can open another company. Random ids would end that.
 - **Should Escape and Delete company ask first?** Escape discards a form, as Cancel does. A company with no records is deleted at once, with Undo.
 
@@ -66,6 +66,7 @@ These are **only tested:**
 - “They’re different” marks every entry that's merged into one company against every entry of the other.
 - Unless its box is unticked, a split marks the company that leaves against the one that it was merged into, and against the one that stays, if that's another. It marks no other entry on either side.
 - A mark follows its two entries through later merges and splits.
+- If a split leaves blank a value that a remaining merge had picked, in any field, that pick is dropped for good, as if the kept company's value had been picked. Older merges are settled first, and later edits and picks still win. A value that was already blank stays picked, and so does one that changes to another value. The dialog's preview shows the result.
 - An original record that was corrected while merged goes back with its corrections, and one that was deleted stays deleted.
 - A record can't be moved to another company, except by a merge or a split. A company can only be deleted when it has no records and no merges.
 - The book is saved in one browser, which allows about 5 MB, so a team shares it by backup, and a link only works with that book. A form saves just the fields that were changed in it. If another tab has changed one of those too, the save is refused and the form stays open.

@@ -1,10 +1,12 @@
 // The customer book. Its fields can only be changed here and in its parts, so the claims on it hold
 // whatever the page does.
 import json { Json }
-import ./changes { Change, Edit, Merge, Source, find_source, is_picked, offered_source, own_source, source_after }
+import ./changes {
+  Change, Edit, Merge, Source, find_source, is_picked, offered_source, own_source, source_after,
+}
 import ./details { CompanyId, Details, Field }
-import ./filing { Filing, Side, fits_after_split }
-import ./forwarding { Forwarding, follows_its_keeper }
+import ./filing { Filing, Side, fits_after_split, is_shared_within_its_company }
+import ./forwarding { Forwarding, follows_its_keeper, is_within_the_keeper }
 import ./records { Content, RecordId }
 import ./revising { keeps_each_field, revise }
 

@@ -8,7 +8,8 @@ import ./records { RecordId }
 // An edit has an id like a record's, since a split asks about both in the same way.
 pub data Edit { id: RecordId, filing: Filing, at: Moment, field: Field, value: Text }
 
-// `taken` lists the fields in which the absorbed company's value survived.
+// `taken` lists the fields in which the absorbed company's value survived. A split that leaves one
+// of those values blank takes its field off the list.
 pub data Merge { kept: CompanyId, absorbed: CompanyId, at: Moment, taken: List<Field> }
 
 pub type Change = edited(Edit) | merged(Merge)

@@ -36,6 +36,7 @@ pub fn Filing.fits(self, forwarding: Forwarding) -> Bool {
 pub proof fn is_shared_within_its_company(filing: Filing, forwarding: Forwarding, id: CompanyId) {
   require filing.fits(forwarding) and filing.is_newer_than_merge(id)
   claim forwarding.survivor(id) == forwarding.survivor(filing.home)
+  claim forwarding.is_within(id, filing.home)
   decreases forwarding.trails[id].size
 
   if forwarding.keeper(id) is some(keeper) and keeper != filing.home {

@@ -54,6 +54,23 @@ pub proof fn follows_its_keeper(forwarding: Forwarding, id: CompanyId, company: 
   }
 }
 
+// Whatever is within a merged company is within its keeper too, and so there are no circles.
+pub proof fn is_within_the_keeper(forwarding: Forwarding, id: CompanyId, company: CompanyId) {
+  claim if forwarding.is_within(id, company) and forwarding.keeper(company) is some(keeper) {
+    forwarding.is_within(id, keeper) and forwarding.depth(id) > forwarding.depth(keeper)
+  }
+
+  decreases forwarding.depth(id)
+
+  if id != company and forwarding.keeper(id) is some(next) {
+    follows_its_keeper(forwarding, id, company)
+    is_within_the_keeper(forwarding, next, company)
+  }
+}
+
+// How many merges lie between an entry and its survivor.
+pub spec fn Forwarding.depth(self, id: CompanyId) -> Int { @trails.get(id)?.size else 0 }
+
 // Of the companies that stand by themselves, an entry is only within its survivor.
 pub proof fn is_within_its_survivor(forwarding: Forwarding, id: CompanyId, company: CompanyId) {
   claim forwarding.is_merged(company)

@@ -6,7 +6,7 @@ import ./book { Answers, Book, gets_edit, keeps_own_values, source_is_an_entry }
 import ./changes { Merge, own_source, source_after }
 import ./details { CompanyId, Details, Field }
 import ./filing { Side, is_shared_within_its_company }
-import ./forwarding { is_within_its_survivor }
+import ./forwarding { is_within_its_survivor, is_within_the_keeper }
 import ./records { Content, RecordId }
 import ./split_plan { carry_out, questions_for }
 
@@ -45,6 +45,7 @@ fn take_step(edit book: Book, step: Step) {
     every id: CompanyId {
       every merged, _ in (old book).forwarding.trails {
         book.forwarding.is_merged(merged)
+          and book.forwarding.keeper(merged) == (old book).forwarding.keeper(merged)
           and book.forwarding.is_within(id, merged) == (old book).forwarding.is_within(id, merged)
       }
     }
@@ -258,6 +259,7 @@ pub fn a_split_gives_values_back(
   for step in steps {
     invariant book.forwarding.is_merged(absorbed)
       and book.survivor(company) == book.survivor(absorbed)
+    invariant book.forwarding.keeper(absorbed) == merge.kept
     invariant book.forwarding.is_within(company, absorbed) == (company == absorbed)
     invariant own_source(book.changes, absorbed, company, field) == source
 
@@ -281,6 +283,7 @@ pub fn a_split_gives_values_back(
   }
 
   spec before = book
+  proof is_within_the_keeper(book.forwarding, merge.kept, absorbed)
   book.split(absorbed, answers)
   prove not gets_edit(before.changes, absorbed, answers, company == absorbed, field)
   prove source_after(book.changes, company, field) == source

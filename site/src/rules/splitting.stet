@@ -46,22 +46,8 @@ pub fn Book.split(edit self, leaving: CompanyId, answers: Answers) {
     }
   }
 
-  // A field gets its own value back, unless its side is given a newer edit of it.
   claim if succeeds {
-    every company: CompanyId {
-      every field: Field {
-        if not gets_edit(
-          before.changes,
-          leaving,
-          answers,
-          before.forwarding.is_within(company, leaving),
-          field,
-        ) {
-          source_after(@changes, company, field)
-            == own_source(before.changes, leaving, company, field)
-        }
-      }
-    }
+    before.gives_values_back(before.changes, @changes, leaving, answers)
   }
 
   // No other merge's pick turns into a blank that hides the kept company's value.
@@ -77,28 +63,11 @@ pub fn Book.split(edit self, leaving: CompanyId, answers: Answers) {
 
   if not @forwarding.is_merged(leaving) { fail Refusal.not_merged }
   if not @is_answered(leaving, answers) { fail Refusal.unanswered }
+  @changes = @refile_changes(leaving, answers)
   @records = refile_records(@records, leaving, answers, @forwarding)
-  @changes = refile_changes(@changes, leaving, answers, @forwarding)
   @forwarding.cut(leaving)
 
-  // The rest is proof: first of the values, and then that each filing fits the new forwarding.
-  prove every company: CompanyId {
-    every field: Field {
-      if not gets_edit(
-        before.changes,
-        leaving,
-        answers,
-        before.forwarding.is_within(company, leaving),
-        field,
-      ) {
-        source_after(@changes, company, field)
-          == own_source(before.changes, leaving, company, field)
-      }
-    }
-  } by {
-    refiling_gives_back(before.changes, leaving, answers, before.forwarding, company, field)
-  }
-
+  // The rest is proof that each filing fits the new forwarding.
   prove every id, record in @records { record.filing.fits(@forwarding) } by {
     fits_after_split(
       before.records[id].filing,
@@ -120,11 +89,34 @@ pub fn Book.split(edit self, leaving: CompanyId, answers: Answers) {
   }
 }
 
+// A field gets its own value back, unless its side is given a newer edit of it. If that value is
+// blank, a company that took in the pair later may have dropped its pick instead.
+spec fn Book.gives_values_back(
+  self,
+  before: [Change],
+  after: [Change],
+  leaving: CompanyId,
+  answers: Answers,
+) -> Bool {
+  every company: CompanyId {
+    every field: Field {
+      own = own_source(before, leaving, company, field)
+      came_later = @forwarding.keeper(leaving) is some(keeper)
+        and keeper != company
+        and @forwarding.is_within(keeper, company)
+      source_after(after, company, field) == own
+        or gets_edit(@changes, leaving, answers, @forwarding.is_within(company, leaving), field)
+        or (came_later and @is_blank(own, field))
+    }
+  }
+}
+
 // Every other merge keeps its picks, apart from those that weren't blank and now would be.
 spec fn Book.settles_picks(self, before: [Change], after: [Change], leaving: CompanyId) -> Bool {
   every company: CompanyId {
     every field: Field {
-      is_blanked = @offers_blank(after, company, field) and not @offers_blank(before, company, field)
+      is_blanked =
+        @offers_blank(after, company, field) and not @offers_blank(before, company, field)
       is_picked(after, company, field)
         == (company != leaving and is_picked(before, company, field) and not is_blanked)
     }
@@ -203,36 +195,62 @@ fn refile(record: Record, leaving: CompanyId, answer: Side?, before: Forwarding)
   Record { ..record, filing: record.filing.after_split(leaving, answer, before) }
 }
 
-// Drops the merge itself, which gives each side its own values back.
-fn refile_changes(
-  changes: [Change],
-  leaving: CompanyId,
-  answers: Answers,
-  before: Forwarding,
-) -> List<Change> {
-  claim result == all_refiled(changes, leaving, answers, before)
-  claim every id: CompanyId {
-    id == leaving or result.count(it => it.absorbs(id)) == changes.count(it => it.absorbs(id))
+// Drops the merge itself, which gives each side its own values back. A later merge may have picked
+// one of the values that go, so those are settled too, oldest first.
+fn Book.refile_changes(self, leaving: CompanyId, answers: Answers) -> List<Change> {
+  proved require @forwarding.is_merged(leaving)
+  claim @gives_values_back(@changes, result, leaving, answers)
+  claim @settles_picks(@changes, result, leaving)
+  claim @keeps_the_rest(@changes, result, leaving, answers)
+
+  var refiled = List<Change>()
+  for at, change in @changes {
+    invariant @gives_values_back(@changes[..at], refiled, leaving, answers)
+    invariant @settles_picks(@changes[..at], refiled, leaving)
+    invariant @keeps_the_rest(@changes[..at], refiled, leaving, answers)
+    invariant @leaves_others_alone(@changes[..at], refiled, leaving)
+
+    match change {
+      :edited(it) => {
+        proof if it.filing.is_newer_than_merge(leaving) {
+          is_shared_within_its_company(it.filing, @forwarding, leaving)
+        }
+
+        refiled.push(:edited(@refile_edit(it, leaving, answers)))
+      }
+      :merged(it) => if it.absorbed != leaving {
+        proof follows_its_keeper(@forwarding, it.absorbed, leaving)
+        proof follows_its_keeper(@forwarding, leaving, it.absorbed)
+        proof is_within_the_keeper(@forwarding, leaving, it.absorbed)
+        proof is_within_the_keeper(@forwarding, @forwarding.trails[leaving][0], it.absorbed)
+        refiled.push(:merged(@settle(it, leaving, @changes[..at], refiled)))
+      }
+    }
   }
 
-  claim every id: RecordId {
-    result.count(it => it.has_id(id)) == changes.count(it => it.has_id(id))
-  }
-
-  changes.filter_map(change => refile_change(change, leaving, answers, before))
+  refiled
 }
 
-fn refile_change(
-  change: Change,
-  leaving: CompanyId,
-  answers: Answers,
-  before: Forwarding,
-) -> Change? {
-  match change {
-    :merged(it) => if it.absorbed == leaving { none } else { some(change) }
-    :edited(it) => some(Change.edited(Edit {
-      ..it,
-      filing: it.filing.after_split(leaving, answers.get(it.id), before),
-    }))
+fn Book.refile_edit(self, it: Edit, leaving: CompanyId, answers: Answers) -> Edit {
+  Edit { ..it, filing: it.filing.after_split(leaving, answers.get(it.id), @forwarding) }
+}
+
+// Drops the picks that the split leaves blank. `before` has the changes that are older than the
+// merge, and `after` has what the split makes of them.
+fn Book.settle(self, merge: Merge, leaving: CompanyId, before: [Change], after: [Change]) -> Merge {
+  proved require @leaves_others_alone(before, after, leaving)
+  claim result == Merge { ..merge, taken: result.taken }
+  claim every field: Field {
+    is_blanked = @is_blank(source_after(after, merge.absorbed, field), field)
+      and not @is_blank(source_after(before, merge.absorbed, field), field)
+    result.taken.has(field) == (merge.taken.has(field) and not is_blanked)
   }
+
+  // A value is slow to find, and no other merge's can have changed.
+  if not @forwarding.is_within(leaving, merge.absorbed) { return merge }
+  taken = merge.taken.filter(
+    field => @value_after(before, merge.absorbed, field).is_empty()
+      or not @value_after(after, merge.absorbed, field).is_empty()
+  )
+  Merge { ..merge, taken }
 }

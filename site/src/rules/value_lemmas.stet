@@ -1,6 +1,7 @@
 part of book
 
-// The inductions behind the claims about field values. Each takes the latest change off the list.
+// The inductions and invariants behind the claims about field values. Each induction takes the
+// latest change off the list.
 
 // What Book claims of its changes, in a form that also holds of the earlier ones alone.
 pub spec fn agree(changes: [Change], forwarding: Forwarding) -> Bool {
@@ -114,38 +115,48 @@ proof fn a_correction_repeats_no_id(changes: [Change], filing: Filing, field: Fi
   a_correction_repeats_no_id(earlier, filing, field, id)
 }
 
-spec fn all_refiled(
-  changes: [Change],
+// The merge is gone, the other merges are still there, and each edit is there as it's refiled.
+spec fn Book.keeps_the_rest(
+  self,
+  before: [Change],
+  after: [Change],
   leaving: CompanyId,
   answers: Answers,
-  before: Forwarding,
-) -> [Change] {
-  changes.filter_map(change => refile_change(change, leaving, answers, before))
+) -> Bool {
+  (every id: CompanyId {
+    after.count(it => it.absorbs(id))
+      == if id == leaving { 0 } else { before.count(it => it.absorbs(id)) }
+  })
+    and (every id: RecordId {
+      after.count(it => it.has_id(id)) == before.count(it => it.has_id(id))
+    })
+    and (every change in before {
+      if change is :edited(it) { after.has(:edited(@refile_edit(it, leaving, answers))) }
+    })
+    and (if before.last() is some(:edited(it)) {
+      after.last() == :edited(@refile_edit(it, leaving, answers))
+    })
+    and every change in after {
+      match change {
+        :merged(it) => it.absorbed != leaving and @forwarding.keeper(it.absorbed) == it.kept
+        :edited(it) => any earlier in before {
+          earlier is :edited(was) and it == @refile_edit(was, leaving, answers)
+        }
+      }
+    }
 }
 
-// A value is only looked for on its own side of a split, so the other side's edits are passed over.
-proof fn refiling_gives_back(
-  changes: [Change],
+// A company that doesn't have `leaving` in it keeps every value.
+spec fn Book.leaves_others_alone(
+  self,
+  before: [Change],
+  after: [Change],
   leaving: CompanyId,
-  answers: Answers,
-  before: Forwarding,
-  company: CompanyId,
-  field: Field,
-) {
-  require agree(changes, before)
-  require not gets_edit(changes, leaving, answers, before.is_within(company, leaving), field)
-  claim source_after(all_refiled(changes, leaving, answers, before), company, field)
-    == own_source(changes, leaving, company, field)
-
-  latest = changes.last() else return
-  earlier = changes[..changes.size - 1]
-  prove changes == earlier + [latest]
-  prove all_refiled(changes, leaving, answers, before)
-    == all_refiled(earlier, leaving, answers, before)
-      + all_refiled([latest], leaving, answers, before)
-  refiling_gives_back(earlier, leaving, answers, before, company, field)
-  if latest is :merged(it) and it.kept == company and it.absorbed != leaving {
-    follows_its_keeper(before, it.absorbed, leaving)
-    refiling_gives_back(earlier, leaving, answers, before, it.absorbed, field)
+) -> Bool {
+  every company: CompanyId {
+    every field: Field {
+      @forwarding.is_within(leaving, company)
+        or source_after(after, company, field) == source_after(before, company, field)
+    }
   }
 }
