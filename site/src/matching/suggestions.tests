@@ -3,6 +3,7 @@ import ../rules/details { Field }
 import ../rules/helpers { now }
 import ../rules/rows { aliases }
 import ../rules/split_plan { carry_out }
+import ./matches { Reason }
 
 fn suggested(book: Book) -> List<(CompanyId, CompanyId)> {
   found = matches.find_matches(matches.profiles_of(entries_to_compare(book)))
@@ -135,4 +136,19 @@ test "a mark that's made by hand still covers an entry that's split off later" {
   book.mark_different(acme, cedar)
   carry_out(edit book, birch, Map(), false)
   expect suggested(book) == [(acme, birch)]
+}
+
+fn pairs_among(entries: [Details]) -> List<(Text, Text, List<Reason>)> {
+  var book = Book()
+  for entry in entries { _ = book.add_company(entry) }
+  found = matches.find_matches(matches.profiles_of(entries_to_compare(book)))
+  suggest(book, found).map(it => (book.name(it.first), book.name(it.second), it.evidence.reasons))
+}
+
+test "each of a company's phones finds its duplicates" {
+  expect pairs_among([
+    Details { name: "Ember Grill", phone: "415-555-0202 / 415-555-0203" },
+    Details { name: "Flame House", phone: "415/555-0202" },
+    Details { name: "Oven Co", phone: "415-555-0909 or 415-555-0203" },
+  ]) == [("Ember Grill", "Flame House", [:same_phone]), ("Ember Grill", "Oven Co", [:same_phone])]
 }

@@ -1,4 +1,6 @@
-import test_tabs { css, open_tab }
+import json
+import test_tabs { BrowserTab, css, open_tab }
+import ../rules/book { Book }
 
 with test_tabs
 
@@ -80,4 +82,30 @@ test "so does a match with a value that the kept company gave up" {
   expect tab.texts(css(".entered-as")) == ["Kestrel Freight, Inc."]
   expect tab.texts(css(".pair:nth-child(3) dd mark"))
     == ["kestrelfreight.example", "https://www.kestrelfreight.example/"]
+}
+
+fn open_with(entries: [Details]) -> BrowserTab {
+  var book = Book()
+  for entry in entries { _ = book.add_company(entry) }
+  tab = open_tab("/duplicates")
+  tab.store(:unsent, "book", json.encode(book))
+  tab
+}
+
+test "two phones in common are one reason, and make a possible match" {
+  tab = open_with([
+    Details { name: "Ember Grill", phone: "415-555-0202 / 415-555-0203" },
+    Details { name: "Flame House", phone: "415/555-0202" },
+    Details { name: "Oven Co", phone: "415-555-0909 or 415-555-0203" },
+    Details { name: "Rook Bar", phone: "415-555-0203; 415-555-0202" },
+  ])
+  expect tab.texts(css(".pair .named a")).chunks(2).map(pair => pair.join(", ")) == [
+    "Ember Grill, Flame House",
+    "Ember Grill, Oven Co",
+    "Ember Grill, Rook Bar",
+    "Flame House, Rook Bar",
+    "Oven Co, Rook Bar",
+  ]
+  expect tab.texts(css(".confidence")) == List.filled(5, "Possible match")
+  expect tab.texts(css(".reasons mark")) == List.filled(5, "Same phone")
 }
