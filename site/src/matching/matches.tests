@@ -120,3 +120,40 @@ test "two thousand names that end alike are compared in good time" {
 
   expect matches_in(entries + [Details { name: "x{entries[0].name}" }]).size == 1
 }
+
+// Two of these differ only in their area code, and so have one key.
+const lines: List<(Text, Text)> = [
+  ("415", "555-0202"), ("415", "555-0203"), ("510", "555-0202"), ("510", "555-0909"),
+  ("206", "555-0117"),
+]
+
+fn draw_number(edit dice: random.Rng, line: Int) -> Text {
+  (area, local) = lines[line]
+  written: List<Text> = [
+    "{area}-{local}",
+    "{area}/{local}",
+    "+1 ({area}) {local}",
+    "001 (0){area} / {local}",
+    "Office: {area} {local} ext. 12",
+    "{area}.{local} (for orders)",
+  ]
+  written[dice.below(written.size)]
+}
+
+test "companies have the same phone just if they share a number, however each is listed" (
+  seed: u32,
+) {
+  var dice = random.new(seed), entries = List<Details>(), expected = Set<(Int, Int)>()
+  owned = List.filled_by(4, _ => List.filled_by(1 + dice.below(3), _ => dice.below(lines.size)))
+  for at, own in owned {
+    separator = ["/", " / ", ",", ", ", "; ", " or ", " OR ", ", or "][dice.below(8)]
+    entries.push(Details { phone: own.map(line => draw_number(edit dice, line)).join(separator) })
+    for earlier in 0..at {
+      if owned[earlier].any(line => own.has(line)) { expected.add((earlier, at)) }
+    }
+  }
+
+  found = matches_in(entries)
+  expect Set.of(found.map(it => (Int(it.first), Int(it.second)))) == expected
+  expect found.size == expected.size and found.all(it => it.reasons == [:same_phone])
+}
