@@ -74,6 +74,10 @@ These are **only tested:**
 - A backup that contradicts itself is refused whole, and isn't repaired. A saved book that can't be read gives way to the sample, and can be downloaded from Import and backup.
 - Amounts are in dollars, and the abbreviations that matching knows are English.
 
+## What matching recognizes
+
+- **Several phones in one field.** A slash, comma, semicolon or the word "or" ends a number once that number has seven digits or more, not counting its extension, a "(0)" or the zeros that it begins with. So "415/555-0202" is one number. Nothing else separates two numbers, and a short ending, as in "555-0202/03", isn't a second one. Each is compared by itself, and "Same phone" counts once for a pair.
+
 ## Stet's parts
 
 The page uses the look, data_table, panes, dialog, toasts, tabs, menus, tooltips, shortcuts, combobox, relative_time, uploads, avatar and icons. It leaves these:

@@ -2,7 +2,7 @@
 import ../rules/details { CompanyId, Details, Field }
 import ./addresses { Address, plain_website }
 import ./names { Name }
-import ./phones { Phone }
+import ./phones { Phone, read_phones }
 
 pub table Reason  | field: Field | weight: Int | label: Str         | explanation: Str {
   same_name       | :name        | 60          | "Same name"        | "The names match, apart from punctuation, abbreviations and endings like Inc."
@@ -42,7 +42,7 @@ pub type Profile {
   id: CompanyId,
   entry: Details,
   name: Name,
-  phone: Phone?,
+  phones: List<Phone>,
   address: Address?,
   website: Text?,
 }
@@ -52,7 +52,7 @@ fn Profile.new(id: CompanyId, entry: Details) -> Profile {
     id,
     entry,
     name: Name(entry.name),
-    phone: Phone.read(entry.phone),
+    phones: read_phones(entry.phone),
     address: Address.read(entry.street, entry.city),
     website: plain_website(entry.website),
   }
@@ -64,7 +64,11 @@ pub fn profiles_of(entries: [(CompanyId, Details)]) -> List<Profile> {
 
 fn Profile.keys(self) -> List<Text> {
   var keys = @name.keys()
-  if @phone is some(phone) { keys.push(phone.key()) }
+  for phone in @phones {
+    // An entry that had one key twice would be compared with itself.
+    if not keys.has(phone.key()) { keys.push(phone.key()) }
+  }
+
   if @address is some(address) { keys.push(address.key()) }
   if @website is some(website) { keys.push("website {website}") }
   keys
@@ -81,7 +85,7 @@ table name_reason(likeness: names.Likeness) -> Reason {
 fn compare(first: Profile, second: Profile) -> Match? {
   var reasons = List<Reason>()
   if first.name.likeness(second.name) is some(likeness) { reasons.push(name_reason(likeness)) }
-  if first.phone is some(one) and second.phone is some(other) and one.matches(other) {
+  if first.phones.any(one => second.phones.any(other => one.matches(other))) {
     reasons.push(:same_phone)
   }
 
