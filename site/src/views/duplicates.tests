@@ -109,3 +109,24 @@ test "two phones in common are one reason, and make a possible match" {
   expect tab.texts(css(".confidence")) == List.filled(5, "Possible match")
   expect tab.texts(css(".reasons mark")) == List.filled(5, "Same phone")
 }
+
+test "a placeholder matches nothing, and is still shown as it was typed" {
+  tab = open_with([
+    Details { name: "Fable Toys", street: "Not known" },
+    Details { name: "Grove Tea", street: "NOT KNOWN." },
+    Details { name: "Hearth Oven", website: "n.a." },
+    Details { name: "Iris Floral", website: "n.a." },
+    Details { name: "Juniper Books", street: "4 Unknown Road" },
+    Details { name: "Kestrel Bikes", street: "4 Unknown Road" },
+  ])
+  expect tab.texts(css(".pair .named a")) == ["Juniper Books", "Kestrel Bikes"]
+  expect tab.texts(css(".reasons mark")) == ["Same address"]
+  tab.click(css("nav a", text: "Companies"))
+  for (name, typed) in [
+    ("Fable Toys", "Not known"), ("Grove Tea", "NOT KNOWN."), ("Hearth Oven", "n.a."),
+    ("Iris Floral", "n.a."),
+  ] {
+    tab.click(name)
+    expect tab.texts(css("h2")) == [name] and tab.texts(css(".facts dd")).has(typed)
+  }
+}
