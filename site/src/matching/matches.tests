@@ -157,3 +157,28 @@ test "companies have the same phone just if they share a number, however each is
   expect Set.of(found.map(it => (Int(it.first), Int(it.second)))) == expected
   expect found.size == expected.size and found.all(it => it.reasons == [:same_phone])
 }
+
+// Changes the case of some letters, and puts spaces and punctuation around them.
+fn scramble(edit dice: random.Rng, words: Str) -> Text {
+  fillers = ["", "", "", "", ".", ".", " ", "/", "-", "_", "#", "?", "’", "–", "\u{a0}", ", "]
+  var typed: Text = fillers[dice.below(fillers.size)]
+  for letter in words.chars {
+    typed.add(if dice.below(2) == 0 { "{letter}" } else { "{letter}".upper_ascii() })
+    typed.add(fillers[dice.below(fillers.size)])
+  }
+
+  typed
+}
+
+test "however a placeholder is typed, it's no reason, unless it's only part of a value" (
+  seed: u32,
+) {
+  var dice = random.new(seed)
+  for words in ["na", "none", "unknown", "not known", "not available", "no address", "tbd"] {
+    typed = scramble(edit dice, words)
+    blank = Details { name: "Acme", street: typed, website: typed }
+    expect matches_in([blank, blank]).map(it => it.reasons) == [[:same_name]]
+    real = Details { street: "4 {words} Road", website: "{words.replace(" ", "-")}.example" }
+    expect matches_in([real, real]).map(it => it.reasons) == [[:same_address, :same_website]]
+  }
+}
