@@ -77,6 +77,7 @@ These are **only tested:**
 ## What matching recognizes
 
 - **Several phones in one field.** A slash, comma, semicolon or the word "or" ends a number once that number has seven digits or more, not counting its extension, a "(0)" or the zeros that it begins with. So "415/555-0202" is one number. Nothing else separates two numbers, and a short ending, as in "555-0202/03", isn't a second one. Each is compared by itself, and "Same phone" counts once for a pair.
+- **Placeholders.** A street or website counts as blank if the whole of it, ignoring case, spaces and punctuation, is one of these: na, none, unknown, not known, not available, no address, tbd. It's still kept and shown as typed. No other wording is known as a placeholder, and nor are these in a name or a city.
 
 ## Stet's parts
 

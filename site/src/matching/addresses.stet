@@ -1,4 +1,5 @@
 // Whether two street addresses, or two web addresses, are the same place.
+import unicode
 import ./words { begins_with, plain_words }
 
 pub type Nearness = same_address | same_building
@@ -37,8 +38,19 @@ table abbreviated(word: Str) -> Str {
 
 fn short_words(text: Str) -> List<Text> { plain_words(text).map(word => "{abbreviated(word)}") }
 
-// Returns none if there's too little to go on, as with a blank or "n/a".
+const placeholders: List<Text> = [
+  "na", "none", "unknown", "notknown", "notavailable", "noaddress", "tbd",
+]
+
+// Whether the whole of it only says that there's no value, whatever its case and punctuation.
+fn is_placeholder(typed: Str) -> Bool {
+  bare = unicode.split_where(typed, c => unicode.is_punctuation_or_symbol(c)).join("")
+  placeholders.has(unicode.words(bare).join("").lower_ascii())
+}
+
+// Returns none if there's too little to go on, as with a blank or a placeholder.
 pub fn Address.read(typed_street: Str, city: Str) -> Address? {
+  if is_placeholder(typed_street) { return none }
   var words = short_words(typed_street.replace("#", " unit "))
   floor = take_number(edit words, "floor")
   suite = take_number(edit words, "unit")
@@ -77,6 +89,7 @@ pub fn Address.key(self) -> Text { "street {@street}" }
 
 // The path is kept, since two pages on a social network aren't one company.
 pub fn plain_website(typed: Str) -> Text? {
+  if is_placeholder(typed) { return none }
   var site = typed.trim().lower_ascii()
   for prefix in ["https://", "http://", "www."] { site = site.strip_prefix(prefix) else continue }
   if site.has('.') { site.strip_suffix("/") else site } else { none }
