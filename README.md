@@ -46,19 +46,14 @@ One rule is proved of the page itself, on Stet's experimental model of pages: no
 - Nothing is proved of what a view draws, or of the companies and answers that it passes to the rules.
 - Undo, Restore and Start over replace the whole book, and only the rule about ids covers that.
 
-This is **checked at run time:** a backup or a saved book is refused when it's read if it breaks a claim on Book or Forwarding, as when a company is hidden with no merge to split, a record has no company, or two edits share an id. That doesn't check the order of its changes, which decides which value of a field shows.
+This is **checked at run time:** a backup or a saved book is refused when it's read if it breaks a claim on Book or Forwarding, as when a company is hidden with no merge to split, a record has no company, or two edits share an id.
 
 These are **only tested:**
 
-- Which pairs match, their reasons and their order, and that a value that lost in a merge is still compared.
+- Which pairs match, their reasons and their order, how phones and placeholders are read, and that a value that lost in a merge is still compared.
 - Just where records and values end up when several merges are split in any order, and the values in a split's preview. Random runs of notes, edits, marks, merges and splits are compared with a plain model.
 - That a backup reads back as it was written, and that one from the first version is still restored.
 - Everything else that the page draws and does: its lists and totals, the dialogs, links, saving, two tabs at once, Undo and imports. The largest book in a page test has 1,000 companies and 3,000 records. Matching slows with the square of the names that start or end alike, and an import of 5,000 in four trades takes about 4 seconds.
-
-## Questions for the owner
-
-- **Should a link work across browsers?** Ids come from a counter, so a link from a colleague's book, or one from before their backup was restored, can open another company. Random ids would end that.
-- **Should Escape and Delete company ask first?** Escape discards a form, as Cancel does. A company with no records is deleted at once, with Undo.
 
 ## Where the brief was silent
 
@@ -68,10 +63,12 @@ These are **only tested:**
 - A mark follows its two entries through later merges and splits.
 - If a split leaves blank a value that a remaining merge had picked, in any field, that pick is dropped for good, as if the kept company's value had been picked. Older merges are settled first, and later edits and picks still win. A value that was already blank stays picked, and so does one that changes to another value. The dialog's preview shows the result.
 - An original record that was corrected while merged goes back with its corrections, and one that was deleted stays deleted.
-- A record can't be moved to another company, except by a merge or a split. A company can only be deleted when it has no records and no merges.
-- The book is saved in one browser, which allows about 5 MB, so a team shares it by backup, and a link only works with that book. A form saves just the fields that were changed in it. If another tab has changed one of those too, the save is refused and the form stays open.
+- A record can't be moved to another company, except by a merge or a split. A company can only be deleted when it has no records and no merges, and is then deleted at once, with Undo.
+- Escape discards a form, as Cancel does.
+- A link only works with the book that it came from. Ids come from a counter, so in another book it can open another company.
+- The book is saved in one browser, which allows about 5 MB, so a team shares it by backup. A form saves just the fields that were changed in it. If another tab has changed one of those too, the save is refused and the form stays open.
 - A half-written note, a form with entries and a change that the browser had no room for are only in their tab, so the browser is told to ask before it closes or reloads. A phone may not ask.
-- A backup that contradicts itself is refused whole, and isn't repaired. A saved book that can't be read gives way to the sample, and can be downloaded from Import and backup.
+- A backup that contradicts itself is refused whole, and isn't repaired. The order of its changes, which decides which value of a field shows, isn't checked. A saved book that can't be read gives way to the sample, and can be downloaded from Import and backup.
 - Amounts are in dollars, and the abbreviations that matching knows are English.
 
 ## What matching recognizes
