@@ -63,7 +63,6 @@ pub proof fn is_within_the_keeper(forwarding: Forwarding, id: CompanyId, company
   decreases forwarding.depth(id)
 
   if id != company and forwarding.keeper(id) is some(next) {
-    follows_its_keeper(forwarding, id, company)
     is_within_the_keeper(forwarding, next, company)
   }
 }
