@@ -30,8 +30,8 @@ These are **proved** of the book:
 - **A pair marked as different is never suggested again,** whatever is edited, merged or split afterward. “They’re different” covers every entry that's merged into either, and no other. Any other match that the matcher finds between two separate companies is suggested.
 - **Any merge can be split.** Every hidden company has its merge on the list, and a split is accepted exactly when each newer record and edit has an answer. Those are just what the dialog is given to ask.
 - **Splitting returns every original record to its original company.** After a merge, any further edits and merges, and its split, each record from before the merge is back with its company, or with whatever that has since been merged into.
-- **A split gives each company its own field values back,** after any further edits and merges. That leaves out a field that the company took in a later merge, or whose newer edit its side is given.
-- **A split never turns another merge's pick into a blank.** A pick that it would leave blank is dropped, and every other pick stays.
+- **A split gives each of the merge's two companies its own field values back,** after any further edits and merges. That leaves out a field that the company took in a later merge, or whose newer edit its side is given.
+- **A split never turns another merge's pick into a blank.** A pick that would turn blank is dropped, and every other pick stays.
 - A split loses no record or edit, and files each newer one where it's told. If it's asked to, it marks the company that leaves against the one that it was merged into and the one that stays. It marks no other pair.
 - Saving an edit of a company, contact, deal or note erases no change that the form hadn't seen.
 - No change that's saved takes back an id, not even Undo, Restore or Start over. So an old link never opens a company that's added later.
@@ -51,7 +51,7 @@ This is **checked at run time:** a backup or a saved book is refused when it's r
 These are **only tested:**
 
 - Which pairs match, their reasons and their order, how phones and placeholders are read, and that a value that lost in a merge is still compared.
-- Just where records and values end up when several merges are split in any order, and the values in a split's preview. Random runs of notes, edits, marks, merges and splits are compared with a plain model.
+- Just where records and values end up when several merges are split in any order, which value shows in place of a dropped pick, and the values in a split's preview. Random runs of notes, edits, marks, merges and splits are compared with a plain model.
 - That a backup reads back as it was written, and that one from the first version is still restored.
 - Everything else that the page draws and does: its lists and totals, the dialogs, links, saving, two tabs at once, Undo and imports. The largest book in a page test has 1,000 companies and 3,000 records. Matching slows with the square of the names that start or end alike, and an import of 5,000 in four trades takes about 4 seconds.
 

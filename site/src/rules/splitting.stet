@@ -219,6 +219,7 @@ fn Book.refile_changes(self, leaving: CompanyId, answers: Answers) -> List<Chang
         refiled.push(:edited(@refile_edit(it, leaving, answers)))
       }
       :merged(it) => if it.absorbed != leaving {
+        // Both its companies end up on one side, and if it took in `leaving`, it's a later merge.
         proof follows_its_keeper(@forwarding, it.absorbed, leaving)
         proof follows_its_keeper(@forwarding, leaving, it.absorbed)
         proof is_within_the_keeper(@forwarding, leaving, it.absorbed)
