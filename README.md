@@ -16,8 +16,39 @@ The first visit opens a sample book, with duplicates to merge and a mistaken mer
 - **Companies, Contacts and Deals** are lists with a detail pane. Contacts, deals and notes are added on their company's page.
 - **Duplicates** shows pairs whose names, phones, addresses or websites look alike, and says why. Merge a pair, or mark it as different. For any other pair, choose "Merge with…" in a company's menu.
 - **Merges** lists every merge. Any one can be split, even from under later ones. You're asked who gets each contact, deal, note and edit of a company's field that's newer than the merge.
-- **Import and backup** reads companies from CSV, downloads or restores the whole book, and starts an empty one. An import names the columns that it leaves out, and refuses a sheet that has more cells in a row than it has headings.
+- **Import and backup** reads companies, contacts, deals and notes from CSV, downloads or restores the whole book, and starts an empty one.
 - Ctrl+K or ⌘K searches companies, contacts and deals by name, and shows the other shortcuts. The latest change can be undone from its notice.
+
+## Importing a sheet
+
+Choosing a CSV file opens a preview, and changes nothing. It shows what each column is read as, which you can change. It counts what will be added and the rows that are already in the book, and lists each row that's left out, with why. Import adds it all in one step, which Undo takes back.
+
+| For | Headings, in any case |
+|-|-|
+| The company | Company, Company name or Name; Phone or Telephone; Street or Address; City or Town; Website or URL; Industry; Salesperson or Owner |
+| A contact | Contact, or Name if there's also a Company or Company name; Role; Email; Contact phone |
+| A deal | Deal; Amount; Stage; Closing date |
+| A note | Note or Notes |
+
+Exactly one column has to be read as the company's name, and no two as the same thing. Where two headings mean the same, the later column starts as left out.
+
+**The forms that are read:**
+
+- An amount is from $0 to $100 billion. It may have a dollar sign in front, commas between thousands, and one or two digits of cents, as in 900, 12500.5 or $12,500.50. Blank means $0.
+- A stage is Lead, Qualified, Proposal, Won, Lost, Closed won or Closed lost. Blank means Lead.
+- A date is 2027-03-04 or, month first, 3/4/2027 or 03/04/2027. The year has four digits.
+- A contact with no name is named by its email. An email isn't checked.
+
+**Which company.** Rows are taken in order, and each sees what earlier ones added. Text is compared ignoring case and outer spaces, and amounts, stages and dates by what they mean. A row fits a company if its filled company cells all equal one set of details: those shown now, those first entered for it, or those first entered for a company that's merged into it. If one fits, it gets the row's records, which are newer than its merges. If none does, the row makes a new company. A contact, deal or note isn't added if the company has one that equals all the cells filled in for it.
+
+**A row is left out,** whole, if several companies fit it, or if it has no company name, a contact with neither name nor email, a deal with no title, or an amount, stage or date that isn't in a form above. It's listed with the first fault that's found, and its number. The headings are row 1, and blank rows are ignored but keep their numbers. Invalid CSV, a row with more cells than there are headings, or no rows at all refuses the sheet.
+
+**Importing again.** The book remembers each row that wasn't left out, by its cells as they were read, in whatever order of rows and columns. That row is then already in the book, even if its records have been corrected or deleted. Backups keep this memory, and Undo takes it back.
+
+- **A row that's been changed in the sheet is a new row, and updates nothing.** If you change a deal's amount there, the company gets a second deal. If you change the company's phone, you get a second company. A row is also new if one of its filled columns is read as something else.
+- Another way to write the same thing isn't a change: ACME for Acme, 900 for $900.00, or 0 and Lead for a blank amount and stage. Nor is anything in a column that's left out.
+- A sheet that adds nothing can still be imported, if the book doesn't yet remember all its rows.
+- The book keeps a fingerprint of each row and not its text, so a contact that's deleted doesn't stay readable in backups.
 
 ## The rules, and how they're kept
 
