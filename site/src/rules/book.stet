@@ -34,6 +34,8 @@ pub type Book {
   pub readonly changes: List<Change> = [],
   pub readonly forwarding: Forwarding = Forwarding(),
   pub readonly different: List<(CompanyId, CompanyId)> = [],
+  // The fingerprint of each row of a sheet that has been imported.
+  pub readonly imported: Set<Text> = Set(),
   next_id: Int = 1,
 }
   claim every id, _ in @entered { Int(id) < @next_id }
@@ -85,6 +87,7 @@ pub type Book {
     }
   }
   claim every method except [mark_different, mark_entries] { identical(@different, old @different) }
+  claim every method except [remember_row] { identical(@imported, old @imported) }
   claim every method except [merge, split] { identical(@forwarding, old @forwarding) }
   claim every method except [edit_field, merge, split] { identical(@changes, old @changes) }
 
@@ -314,4 +317,11 @@ pub fn Book.remove_record(edit self, id: RecordId) {
 
   if not @records.has(id) { fail Refusal.no_such_record }
   @records.swap_remove(id)
+}
+
+pub fn Book.remember_row(edit self, fingerprint: Str) {
+  claim every it: Text { @imported.has(it) == (it == fingerprint or (old @imported).has(it)) }
+  claim identical(self, Book { ..old self, imported: @imported })
+
+  @imported.add(fingerprint)
 }

@@ -22,6 +22,7 @@ pub type Step =
   | mark_entries(CompanyId, CompanyId)
   | merge(CompanyId, CompanyId, List<Field>, Moment)
   | split(CompanyId, Answers)
+  | remember_row(Text)
 
 fn take_step(edit book: Book, step: Step) {
   // An old id never names a new record, and only a split refiles one.
@@ -75,6 +76,7 @@ fn take_step(edit book: Book, step: Step) {
     :mark_entries(one, other) => book.mark_entries(one, other)
     :merge(kept, absorbed, taken, at) => book.merge(kept, absorbed, taken, at)
     :split(leaving, answers) => book.split(leaving, answers)
+    :remember_row(fingerprint) => book.remember_row(fingerprint)
   }
 }
 

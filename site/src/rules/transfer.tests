@@ -4,10 +4,12 @@ import ./filing { Side }
 import ./helpers { notes_of, now }
 import ./records { RecordId }
 
-test "a backup reads back as it was, merges and marks included" {
+test "a backup reads back as it was, merges, marks and imported rows included" {
   var book = sample_book(now)
   book.mark_different(book.companies()[0], book.companies()[1])
+  book.remember_row("a row")
   expect read_backup(write_backup(book)) == book
+  expect read_backup(write_backup(book))?.imported == Set.of(["a row"])
 }
 
 test "other JSON isn't a backup, and nor is one with a stranded record" {
@@ -37,6 +39,7 @@ const old_backup: Text = [
 test "a backup from the first version is restored, and either of its merges can be split" {
   var book = read_backup(old_backup) else panic("the backup was refused")
   expect book.details(CompanyId(3)) == Details { name: "Cedar", phone: "222", city: "Salem" }
+  expect book.imported.is_empty()
   leaving = CompanyId(each(1, 2))
   book.split(leaving, Map.of([6, 7], id => (RecordId(id), Side.leaves)))
   expect notes_of(book, leaving) == ["Older", "Newer"] and book.value(leaving, :city) == "Salem"
