@@ -50,6 +50,7 @@ table explain(refusal: Refusal) -> Str {
   :not_merged        => "That merge has already been split."
   :unanswered        => "Something else has just been added. Choose who gets it."
   :changed_meanwhile => "This has been changed since you opened it. Copy what you need, and open it again."
+  :outdated_preview  => "The book has just changed, so nothing was imported. Check the preview again."
 }
 
 fn save<R: Owned, E>(make_change: pure fn(edit Book) -> R fails E) -> R fails E {

@@ -26,6 +26,7 @@ pub type Refusal =
   | not_merged
   | unanswered
   | changed_meanwhile
+  | outdated_preview
 
 pub type Book {
   // Each company as it was first entered.
