@@ -96,6 +96,11 @@ dialog:has(.dialog-search) { width: 36rem; margin-top: 12vh }
 dialog [role=listbox] { max-height: min(22rem, 50vh); overflow-y: auto }
 .file-jobs li { flex-wrap: wrap }
 .file-jobs li > div { flex: 1 1 12rem }
+.named .sample { display: -webkit-box; -webkit-box-orient: vertical; -webkit-line-clamp: 2; overflow: hidden }
+.sheet-columns .wrap { min-width: 0 }
+.outcome:focus { outline: none }
+.column-problem { flex: 1 1 18rem; align-self: center }
+.left-out ul { margin: .25rem 0 0; padding-inline-start: 1.1rem }
 
 /* Choosing between two companies, in a merge or a split */
 

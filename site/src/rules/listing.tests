@@ -1,5 +1,5 @@
 import time
-import ./sheet { read_sheet }
+import ./sheet { BadSheet, read_sheet }
 
 fn listing_of(headings: Str, row: Str) -> Listing {
   sheet = read_sheet("{headings}\n{row}")
@@ -84,4 +84,31 @@ test "rows that differ in any cell have different fingerprints" {
     "\"Acme\ncity 5 Salem\",,,,,",
   ]
   expect Set.of(rows.map(row => listing_of(usual, row).fingerprint)).size == rows.size
+}
+
+type Heading = phone | telephone | city | town | website | notes | role | fax
+type Extra = Int where -2 <= it <= 2
+
+test "each cell is imported under its own heading, or else the person is told" (
+  others: List<Heading>,
+  extra: Extra,
+) {
+  headings: List<Text> = ["company", "name"] + others.map(it => "{it.name}")
+  cells = List.filled_by(max(2, headings.size + extra), at => "cell {at}")
+  text = "{headings.join(",")}\n{cells.join(",")}"
+  if extra > 0 {
+    expect read_sheet(text) fails BadSheet { .. }
+    return
+  }
+
+  sheet = read_sheet(text)
+  columns = sheet.usual_columns()
+  listing = read_row(sheet.rows[0].cells, columns)
+  var expected: Facts = []
+  for at, cell in cells {
+    if columns[at] is some(meaning) { expected.push((meaning, cell)) }
+  }
+
+  expect Set.of(company_facts(listing.company) + contents_of(listing).flat_map(record_facts))
+    == Set.of(expected)
 }

@@ -1,5 +1,5 @@
 import ../sample { sample_book }
-import ./details { CompanyId }
+import ./details { CompanyId, Details }
 import ./filing { Side }
 import ./helpers { notes_of, now }
 import ./records { RecordId }
@@ -89,52 +89,4 @@ test "a backup is refused if two edits have one id, since a split couldn't tell 
 
 test "a backup is refused if it has no ids left to give out" {
   expect read_backup(old_backup.replace(`"next_id":8`, `"next_id":` + "{Int.max_value()}")) is none
-}
-
-test "a sheet's columns are found by name, and rows with no name are counted" {
-  sheet = read_sheet(
-    "\u{feff}PHONE,Size,Company\r\n555-0142,9,\" Acme, Inc.\"\r\n\r\n,,\r\n555-0143,2,\r\n"
-  )
-  expect sheet.companies == [Details { name: "Acme, Inc.", phone: "555-0142" }]
-  expect sheet.nameless_rows == 1
-}
-
-test "every field is read from a sheet, under either of its headings" {
-  headings = each(
-    "Salesperson,Industry,Website,City,Street,Phone,Name",
-    "Owner,Industry,URL,Town,Address,Telephone,Company name",
-  )
-  sheet = read_sheet("{headings}\nsalesperson,industry,website,city,street,phone,name")
-  expect sheet.companies == [Details.from(field => field.name)]
-}
-
-expect read_sheet(
-  each("", "Name", "Phone\n1", "Name,Company\nAnn,Acme", "Name\n\"Acme")
-) fails BadSheet { .. }
-
-expect read_sheet("Name,Phone,City\nAcme, Inc.,555-0142,{each("Salem", "")}") fails BadSheet { .. }
-
-type Heading = phone | telephone | city | town | website | notes
-type Extra = Int where -2 <= it <= 2
-
-test "each cell is imported under its own heading, or else the person is told" (
-  others: List<Heading>,
-  extra: Extra,
-) {
-  headings: List<Text> = ["name"] + others.map(it => "{it.name}")
-  cells = List.filled_by(max(1, headings.size + extra), at => "cell {at}")
-  text = "{headings.join(",")}\n{cells.join(",")}"
-  if extra > 0 {
-    expect read_sheet(text) fails BadSheet { .. }
-    return
-  }
-
-  sheet = read_sheet(text)
-  var left_out = List<Text>()
-  for at, cell in cells {
-    is_imported = field_for(headings[at]) is some(field) and sheet.companies[0].get(field) == cell
-    if not is_imported { left_out.push(headings[at]) }
-  }
-
-  expect sheet.skipped_columns == left_out
 }

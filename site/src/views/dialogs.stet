@@ -2,9 +2,11 @@
 import widgets/dialog
 import ../rules/details { CompanyId }
 import ../rules/records { Content }
+import ../rules/sheet { Sheet }
 import ./commands { SearchPalette }
 import ./company_form { CompanyForm }
 import ./files_dialog { FilesDialog }
+import ./import_dialog { ImportDialog }
 import ./merge_dialog { MergeDialog, PartnerPicker }
 import ./record_forms { RecordForm, Target }
 import ./split_dialog { SplitDialog }
@@ -17,6 +19,7 @@ pub type Request =
   | merge(kept: CompanyId, absorbed: CompanyId)
   | split(leaving: CompanyId)
   | files
+  | import_sheet(Sheet)
   | search
 
 var request: Request? = none
@@ -45,6 +48,7 @@ pub view OpenDialog() {
     :merge(kept, absorbed) => <MergeDialog kept={kept} absorbed={absorbed}/>
     :split(leaving) => <SplitDialog leaving={leaving}/>
     :files => <FilesDialog/>
+    :import_sheet(sheet) => <ImportDialog sheet={sheet}/>
     :search => <SearchPalette/>
   }
 }

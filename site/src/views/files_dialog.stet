@@ -1,11 +1,11 @@
-// Brings companies in from a spreadsheet, and backs up or replaces the whole book.
+// Opens a spreadsheet to import, and backs up or replaces the whole book.
 import browser
-import locale
 import router
 import uploads { FileButton }
 import widgets/dialog
 import ../rules/book { Book }
-import ../rules/transfer { read_backup, read_sheet, wrap_as_backup, write_backup }
+import ../rules/sheet { read_sheet }
+import ../rules/transfer { read_backup, wrap_as_backup, write_backup }
 import ../sample { sample_book }
 import ../store
 import ./dialogs
@@ -22,7 +22,9 @@ pub view FilesDialog() {
       return
     }
 
-    add_companies(text) catch bad { @problem = "That file couldn’t be imported. {bad.reason}" }
+    dialogs.open(:import_sheet(read_sheet(text))) catch bad {
+      @problem = "That file couldn’t be imported. {bad.reason}"
+    }
   }
 
   action restore(file: File) {
@@ -42,8 +44,8 @@ pub view FilesDialog() {
     <ul class="list file-jobs">
       <li>
         <div>
-          "Import companies"
-          <small>"From a CSV file with columns such as Name, Phone, Street and City."</small>
+          "Import companies, contacts, deals and notes"
+          <small>"From a CSV file with columns such as Company, Contact, Deal and Note."</small>
         </div>
         <FileButton
           accept=".csv"
@@ -87,22 +89,6 @@ view UnreadableBook(saved: Str) {
       "Download"
     </button>
   </li>
-}
-
-fn add_companies(text: Str) {
-  sheet = read_sheet(text)
-  var done = "Imported {sheet.companies.size.with_noun("company", "companies")}"
-  skipped = sheet.skipped_columns.map(heading => "“{heading}”")
-  if not skipped.is_empty() {
-    done += ", without the {if skipped.size == 1 { "column" } else { "columns" }} {locale.list(skipped)}"
-  }
-
-  if sheet.nameless_rows > 0 {
-    done += ", and skipped {sheet.nameless_rows.with_noun("row", "rows")} with no name"
-  }
-
-  store.change(done, book => for company in sheet.companies { _ = book.add_company(company) })
-  dialogs.close()
 }
 
 fn replace_book(take replacement: Book, take name: Text) {

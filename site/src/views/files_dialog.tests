@@ -2,7 +2,7 @@ import test_tabs { BrowserTab, css, open_tab }
 
 with test_tabs
 
-fn choose_file(tab: BrowserTab, extension: Str, content: [u8]) {
+pub fn choose_file(tab: BrowserTab, extension: Str, content: [u8]) {
   tab.add_file("chosen{extension}", "text/plain", content)
   tab.type(css("input[accept='{extension}']"), "chosen{extension}")
 }
@@ -32,7 +32,9 @@ test "imported companies are checked for duplicates" {
   tab = open_tab("/duplicates")
   tab.click("Import and backup")
   choose_file(tab, ".csv", "Name,City\nBluebell Nurseries Ltd,Salem\nZinc Works,Bend\n,Boise")
-  expect tab.is_visible("Imported 2 companies, and skipped 1 row with no name")
+  expect tab.texts(css(".left-out td")) == ["4", "It has no company name."]
+  tab.click("Import")
+  expect tab.is_visible("Imported 2 companies")
   expect tab.count(css(".pair")) == 6
 }
 
@@ -110,5 +112,6 @@ test "an import says which columns it left out" {
   tab = open_tab("/duplicates")
   tab.click("Import and backup")
   choose_file(tab, ".csv", "Name,Phone,Telephone,Notes,Fax\nZinc Works,,555-0100,Call back,")
-  expect tab.is_visible("Imported 1 company, without the columns “Telephone” and “Notes”")
+  expect ["Name", "Phone", "Telephone", "Notes", "Fax"].map(it => tab.value("Read {it} as"))
+    == ["company", "phone", "", "note", ""]
 }
