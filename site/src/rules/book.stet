@@ -321,7 +321,10 @@ pub fn Book.remove_record(edit self, id: RecordId) {
 }
 
 pub fn Book.remember_row(edit self, fingerprint: Str) {
-  claim every it: Text { @imported.has(it) == (it == fingerprint or (old @imported).has(it)) }
+  claim every it: Text {
+    @imported.has(it) == (it == fingerprint or (old @imported).has(it))
+  }
+
   claim identical(self, Book { ..old self, imported: @imported })
 
   @imported.add(fingerprint)

@@ -7,10 +7,11 @@ import ./changes { Merge, own_source, source_after }
 import ./details { CompanyId, Details, Field }
 import ./filing { Side, is_shared_within_its_company }
 import ./forwarding { is_within_its_survivor, is_within_the_keeper }
+import ./importing { Outcome, Reading, import_rows }
 import ./records { Content, RecordId }
 import ./split_plan { carry_out, questions_for }
 
-// There's a case for each method that changes a Book.
+// There's a case for each method that changes a Book. An import is a run of these.
 pub type Step =
   | add_company(Details)
   | edit_field(CompanyId, Field, Text, Moment)
@@ -40,6 +41,8 @@ fn take_step(edit book: Book, step: Step) {
         }
     }
   }
+
+  claim every it in (old book).imported { book.imported.has(it) }
 
   // Only a split changes what's inside a merged company.
   claim if step is not :split(_, _) {
@@ -308,4 +311,39 @@ pub fn an_edit_goes_where_it_is_told(
   :edited(made) = copy book.changes[book.changes.size - 1] else return none
   book.split(leaving, answers)
   book.value(if answers.get(made.id) == :leaves { leaving } else { staying }, field)
+}
+
+// Once a row has been imported, a row that reads the same adds nothing to the book, wherever it is
+// in a later sheet, and whatever has been edited, deleted, merged, split or imported in between.
+pub fn no_row_is_imported_twice(
+  edit book: Book,
+  first: [Reading],
+  first_shown: [Outcome],
+  steps: [Step],
+  second: [Reading],
+  second_shown: [Outcome],
+  now: Moment,
+) {
+  claim if succeeds {
+    every earlier in 0..first.size {
+      every later in 0..second.size {
+        if first[earlier] is :sound(one)
+            and second[later] is :sound(other)
+            and one.fingerprint == other.fingerprint
+            and first_shown[earlier] is not :left_out(_) {
+          second_shown[later] is :remembered
+        }
+      }
+    }
+  }
+
+  import_rows(edit book, first, first_shown, now)
+  spec remembered = book.imported
+  for step in steps {
+    invariant every it in remembered { book.imported.has(it) }
+
+    take_step(edit book, step)
+  }
+
+  import_rows(edit book, second, second_shown, now)
 }
