@@ -50,6 +50,8 @@ Exactly one column has to be read as the company's name, and no two as the same 
 - A sheet that adds nothing can still be imported, if the book doesn't yet remember all its rows.
 - The book keeps a fingerprint of each row and not its text, so a contact that's deleted doesn't stay readable in backups.
 
+A sheet of 3,000 rows, each with a contact and a deal, takes under a second to preview or import, and about 1.4 MB of the browser's 5. If there's no room for an import, the page says that it's only in this tab.
+
 ## The rules, and how they're kept
 
 A merge moves and overwrites nothing. The absorbed company stays in the book and forwards to the survivor, and each record remembers the company that it was added to. The rules are in site/src/rules, where promises.stet states them over any run of changes.
@@ -64,9 +66,12 @@ These are **proved** of the book:
 - **A split gives each of the merge's two companies its own field values back,** after any further edits and merges. That leaves out a field that the company took in a later merge, or whose newer edit its side is given.
 - **A split never turns another merge's pick into a blank.** A pick that would turn blank is dropped, and every other pick stays.
 - A split loses no record or edit, and files each newer one where it's told. If it's asked to, it marks the company that leaves against the one that it was merged into and the one that stays. It marks no other pair.
+- **No row is imported twice.** Once a row has been imported, any row with its fingerprint is counted as already in the book and adds nothing, in that sheet or a later one, whatever is edited, deleted, merged or split in between. A row that's left out isn't remembered.
+- **An import changes and deletes nothing:** no company, record, edit, merge or mark.
+- **An import adds as many companies, contacts, deals and notes as its preview counted.** Each row that's been read from the sheet is added, already in the book or left out, and one with a fault is left out.
 - Saving an edit of a company, contact, deal or note erases no change that the form hadn't seen.
 - No change that's saved takes back an id, not even Undo, Restore or Start over. So an old link never opens a company that's added later.
-- Every method of Book, including one that's added later, keeps the marks, and changes nothing if it refuses. Only those that are named in book.stet may add a mark, or delete, rewrite or move a record.
+- Every method of Book, including one that's added later, keeps the marks, and changes nothing if it refuses. Only those that are named in book.stet may add a mark, remember a row, or delete, rewrite or move a record.
 
 One rule is proved of the page itself, on Stet's experimental model of pages: no handler deletes a single record until a confirmation has been accepted.
 
@@ -77,14 +82,16 @@ One rule is proved of the page itself, on Stet's experimental model of pages: no
 - Nothing is proved of what a view draws, or of the companies and answers that it passes to the rules.
 - Undo, Restore and Start over replace the whole book, and only the rule about ids covers that.
 
-This is **checked at run time:** a backup or a saved book is refused when it's read if it breaks a claim on Book or Forwarding, as when a company is hidden with no merge to split, a record has no company, or two edits share an id.
+This is **checked at run time:** a backup or a saved book is refused when it's read if it breaks a claim on Book or Forwarding, as when a company is hidden with no merge to split, a record has no company, or two edits share an id. And an import is refused if it wouldn't do with each row just what the preview worked out, as when another tab has changed the book a moment before.
 
 These are **only tested:**
 
 - Which pairs match, their reasons and their order, how phones and placeholders are read, and that a value that lost in a merge is still compared.
 - Just where records and values end up when several merges are split in any order, which value shows in place of a dropped pick, and the values in a split's preview. Random runs of notes, edits, marks, merges and splits are compared with a plain model.
+- How a sheet is read: its rows, headings, amounts, stages, dates and faults, and that two rows have one fingerprint just when they read the same.
+- Which company a row goes to, which of its records are already there, what's in those that are added, and that an import goes through if the book hasn't changed. Random sheets, between edits, deletions, merges and splits, are compared with a plain model.
 - That a backup reads back as it was written, and that one from the first version is still restored.
-- Everything else that the page draws and does: its lists and totals, the dialogs, links, saving, two tabs at once, Undo and imports. The largest book in a page test has 1,000 companies and 3,000 records. Matching slows with the square of the names that start or end alike, and an import of 5,000 in four trades takes about 4 seconds.
+- Everything else that the page draws and does: its lists and totals, the dialogs, links, saving, two tabs at once, Undo and an import's preview. The largest book in a page test has 1,000 companies and 6,000 records. Matching slows with the square of the names that start or end alike, and an import of 5,000 in four trades takes about 4 seconds.
 
 ## Where the brief was silent
 
@@ -95,7 +102,7 @@ These are **only tested:**
 - If a split leaves blank a value that a remaining merge had picked, in any field, that pick is dropped for good, as if the kept company's value had been picked. Older merges are settled first, and later edits and picks still win. A value that was already blank stays picked, and so does one that changes to another value. The dialog's preview shows the result.
 - An original record that was corrected while merged goes back with its corrections, and one that was deleted stays deleted.
 - A record can't be moved to another company, except by a merge or a split. A company can only be deleted when it has no records and no merges, and is then deleted at once, with Undo.
-- Escape discards a form, as Cancel does.
+- Escape discards a form or an import's preview, as Cancel does.
 - A link only works with the book that it came from. Ids come from a counter, so in another book it can open another company.
 - The book is saved in one browser, which allows about 5 MB, so a team shares it by backup. A form saves just the fields that were changed in it. If another tab has changed one of those too, the save is refused and the form stays open.
 - A half-written note, a form with entries and a change that the browser had no room for are only in their tab, so the browser is told to ask before it closes or reloads. A phone may not ask.
