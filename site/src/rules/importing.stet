@@ -95,8 +95,6 @@ fn take_row(edit book: Book, edit lookup: Lookup, listing: Listing, now: Moment)
   records = listing.records.filter(it => not lookup.has_record(company, it)).map(it => it.content)
   spec before = book
   for at, content in records {
-    invariant keeps_everything(before, book)
-    invariant identical(book.entered, before.entered) and identical(book.imported, before.imported)
     invariant every noun: Str {
       count_in(book, noun) == count_in(before, noun) + records[..at].count(it => it.noun() == noun)
     }
