@@ -66,7 +66,7 @@ These are **proved** of the book:
 - **A split gives each of the merge's two companies its own field values back,** after any further edits and merges. That leaves out a field that the company took in a later merge, or whose newer edit its side is given.
 - **A split never turns another merge's pick into a blank.** A pick that would turn blank is dropped, and every other pick stays.
 - A split loses no record or edit, and files each newer one where it's told. If it's asked to, it marks the company that leaves against the one that it was merged into and the one that stays. It marks no other pair.
-- **No row is imported twice.** Once a row has been imported, any row with its fingerprint is counted as already in the book and adds nothing, in that sheet or a later one, whatever is edited, deleted, merged or split in between. A row that's left out isn't remembered.
+- **No row is imported twice.** Once a row has been imported, a row with the same fingerprint adds nothing, in that sheet or a later one, whatever is edited, deleted, merged or split in between. A row that's left out isn't remembered.
 - **An import changes and deletes nothing:** no company, record, edit, merge or mark.
 - **An import adds as many companies, contacts, deals and notes as its preview counted.** Each row that's been read from the sheet is added, already in the book or left out, and one with a fault is left out.
 - Saving an edit of a company, contact, deal or note erases no change that the form hadn't seen.

@@ -150,7 +150,7 @@ spec fn accounts_for(before: Book, rows: [Reading], outcomes: [Outcome]) -> Bool
 }
 
 // Whether one of the first `count` rows has this fingerprint, and wasn't left out.
-pub spec fn is_taken(rows: [Reading], outcomes: [Outcome], count: Int, fingerprint: Str) -> Bool {
+spec fn is_taken(rows: [Reading], outcomes: [Outcome], count: Int, fingerprint: Str) -> Bool {
   any at in 0..count {
     rows.get(at) is some(:sound(it))
       and it.fingerprint == fingerprint
