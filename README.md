@@ -46,7 +46,8 @@ Exactly one column has to be read as the company's name, and no two as the same 
 **Importing again.** The book remembers each row that wasn't left out, by its cells as they were read, in whatever order of rows and columns. That row is then already in the book, even if its records have been corrected or deleted. Backups keep this memory, and Undo takes it back.
 
 - **A row that's been changed in the sheet is a new row, and updates nothing.** If you change a deal's amount there, the company gets a second deal. If you change the company's phone, you get a second company. A row is also new if one of its filled columns is read as something else.
-- Another way to write the same thing isn't a change: ACME for Acme, 900 for $900.00, or 0 and Lead for a blank amount and stage. Nor is anything in a column that's left out.
+- Another way to write the same thing isn't a change, such as ACME for Acme or 900 for $900.00. Nor is anything in a column that's left out.
+- Writing 0 or Lead in a blank isn't a change if the row added its deal. If the company already had the deal, it is, so that you can say that it's a second one.
 - A sheet that adds nothing can still be imported, if the book doesn't yet remember all its rows.
 - The book keeps a fingerprint of each row and not its text, so a contact that's deleted doesn't stay readable in backups.
 

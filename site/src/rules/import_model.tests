@@ -38,7 +38,7 @@ fn is_described(row: PlainRow, content: Content) -> Bool {
   }
 }
 
-fn take_row(edit book: Book, edit memory: List<(Details, List<Content>)>, row: PlainRow) -> Fate {
+fn take_row(edit book: Book, edit memory: Set<PlainRow>, row: PlainRow) -> Fate {
   (contact, deal) = (row.contact, row.deal)
   name = if contact.name == "" { contact.email } else { contact.name }
   has_terms = deal.amount is not none or deal.stage is not none or deal.closes is not none
@@ -46,22 +46,29 @@ fn take_row(edit book: Book, edit memory: List<(Details, List<Content>)>, row: P
   if name == "" and contact != Contact { name: "" } { return :bad }
   var records = List<Content>()
   if name != "" { records.push(:contact(Contact { ..contact, name })) }
+  var spelled_out = row
   if deal.title != "" {
     (amount, stage) = (deal.amount else 0, deal.stage else :lead)
+    spelled_out.deal = PlainDeal { ..deal, amount, stage }
     records.push(:deal(Deal { title: deal.title, amount, stage, closes: deal.closes }))
   }
 
   if row.note != "" { records.push(:note(row.note)) }
-  if memory.has((row.company, records)) { return :already_there }
+  if memory.has(row) or memory.has(spelled_out) {
+    memory.add(row)
+    return :already_there
+  }
+
   fitting = book.companies().filter(id => fits(book, id, row))
   if fitting.size > 1 { return :several(Set.of(fitting)) }
-  memory.push((row.company, records))
+  memory.add(row)
   before = copy book
   company = fitting.first() else book.add_company(row.company)
   for content in records {
     if not book.attached(company)
         .any((_, it) => it.content.noun() == content.noun() and is_described(row, it.content)) {
       _ = book.add_record(company, content, now)
+      if content is :deal(_) { memory.add(spelled_out) }
     }
   }
 
@@ -156,7 +163,7 @@ fn change_something(edit dice: random.Rng, edit book: Book) {
 }
 
 test "imports between edits, deletions, merges and splits agree with the model" (seed: u32) {
-  var dice = random.new(seed), book = Book(), memory = List<(Details, List<Content>)>()
+  var dice = random.new(seed), book = Book(), memory = Set<PlainRow>()
   var known = List<PlainRow>()
   for _ in 0..8 {
     for _ in 0..4 { known.push(draw_row(edit dice)) }

@@ -73,11 +73,12 @@ fn take_rows(edit book: Book, rows: [Reading], now: Moment) -> List<Outcome> {
 
 fn take_row(edit book: Book, edit lookup: Lookup, listing: Listing, now: Moment) -> Outcome {
   claim keeps_everything(old book, book)
-  claim (result is :remembered) == (old book).imported.has(listing.fingerprint)
+  claim (result is :remembered)
+    == ((old book).imported.has(listing.fingerprint)
+      or (old book).imported.has(listing.full_fingerprint))
   claim result is not :left_out(:fault(_))
   claim every it: Text {
-    book.imported.has(it)
-      == ((old book).imported.has(it) or (it == listing.fingerprint and result is not :left_out(_)))
+    book.imported.has(it) == ((old book).imported.has(it) or is_remembered_by(listing, result, it))
   }
 
   claim book.entered.size == (old book).entered.size + if result.makes_company() { 1 } else { 0 }
@@ -85,7 +86,11 @@ fn take_row(edit book: Book, edit lookup: Lookup, listing: Listing, now: Moment)
     count_in(book, noun) == count_in(old book, noun) + result.count_of(noun)
   }
 
-  if book.imported.has(listing.fingerprint) { return :remembered }
+  if book.imported.has(listing.fingerprint) or book.imported.has(listing.full_fingerprint) {
+    book.remember_row(listing.fingerprint)
+    return :remembered
+  }
+
   fitting = lookup.companies_fitting(listing.company)
   if fitting.size > 1 { return :left_out(:several_fit(fitting)) }
   book.remember_row(listing.fingerprint)
@@ -93,6 +98,10 @@ fn take_row(edit book: Book, edit lookup: Lookup, listing: Listing, now: Moment)
   company = if is_new { book.add_company(listing.company) } else { fitting[0] }
   if is_new { lookup.add_details(company, listing.company) }
   records = listing.records.filter(it => not lookup.has_record(company, it)).map(it => it.content)
+
+  // A blank amount or stage only means $0 or Lead if the deal is added. Otherwise it stood for what
+  // the company's deal has, and filling it in has to make a new row.
+  if records.any(content => content is :deal(_)) { book.remember_row(listing.full_fingerprint) }
   spec before = book
   for at, content in records {
     invariant every noun: Str {
@@ -144,19 +153,27 @@ spec fn accounts_for(before: Book, rows: [Reading], outcomes: [Outcome]) -> Bool
     match rows[at] {
       :faulty(fault) => outcomes[at] == :left_out(:fault(fault))
       :sound(it) => (outcomes[at] is :remembered)
-        == (before.imported.has(it.fingerprint) or is_taken(rows, outcomes, at, it.fingerprint))
+        == (before.imported.has(it.fingerprint)
+          or before.imported.has(it.full_fingerprint)
+          or is_taken(rows, outcomes, at, it.fingerprint)
+          or is_taken(rows, outcomes, at, it.full_fingerprint))
     }
   }
 }
 
-// Whether one of the first `count` rows has this fingerprint, and wasn't left out.
+// Whether one of the first `count` rows leaves this fingerprint in the book.
 spec fn is_taken(rows: [Reading], outcomes: [Outcome], count: Int, fingerprint: Str) -> Bool {
   any at in 0..count {
     rows.get(at) is some(:sound(it))
-      and it.fingerprint == fingerprint
       and outcomes.get(at) is some(outcome)
-      and outcome is not :left_out(_)
+      and is_remembered_by(it, outcome, fingerprint)
   }
+}
+
+spec fn is_remembered_by(listing: Listing, outcome: Outcome, fingerprint: Str) -> Bool {
+  adds_deal = outcome is :added(it) and it.records.any(content => content is :deal(_))
+  (fingerprint == listing.fingerprint and outcome is not :left_out(_))
+    or (fingerprint == listing.full_fingerprint and adds_deal)
 }
 
 spec fn remembers_just(before: Book, after: Book, rows: [Reading], outcomes: [Outcome]) -> Bool {

@@ -130,6 +130,22 @@ test "a row is only compared by its filled cells, and never updates anything" {
   expect preview(book, rows_of(sheet))[0] == :remembered
 }
 
+test "a blank amount or stage is the same as $0 or Lead, unless it stood for another deal's" {
+  headings = "Company,Deal,Amount,Stage"
+  (blank, filled) = ("Acme,Roof,,", each("Acme,Roof,0,Lead", "Acme,Roof,0,", "Acme,Roof,,Lead"))
+  for (first, second) in [(blank, filled), (filled, blank)] {
+    var book = Book()
+    bring_in(edit book, "{headings}\n{first}")
+    book.remove_record(book.records.keys()[0])
+    expect preview(book, rows_of("{headings}\n{second}")) == [:remembered]
+  }
+
+  // Filling in the blank is how to say that it's a second deal.
+  var book = Book()
+  expect bring_in(edit book, "{headings}\nAcme,Roof,900,Won\n{blank}")[1] == :found
+  expect figures(bring_in(edit book, "{headings}\n{filled}")) == [0, 0, 1, 0, 0]
+}
+
 test "an import is refused if the book has changed under its preview" {
   var book = Book()
   shown = preview(book, rows_of(sheet_a))

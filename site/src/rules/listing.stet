@@ -39,7 +39,13 @@ pub fn record_facts(content: Content) -> Facts {
 // `filled` leaves out what stands in for a blank cell, such as $0, or an email as a name.
 pub data Given { content: Content, filled: Facts }
 
-pub data Listing { company: Details, records: List<Given>, fingerprint: Text }
+pub data Listing {
+  company: Details,
+  records: List<Given>,
+  fingerprint: Text,
+  // The fingerprint that it would have with $0 and Lead in place of a blank amount and stage.
+  full_fingerprint: Text,
+}
 
 pub type Fault =
   | no_company
@@ -64,13 +70,22 @@ pub fn read_row(row: [Text], columns: [Meaning?]) -> Listing fails Fault {
   if read_contact(cells) is some(contact) { contents.push(:contact(contact)) }
   if read_deal(cells) is some(deal) { contents.push(:deal(deal)) }
   if cells.get(:note) is some(text) { contents.push(:note(text)) }
+  records = contents.map(content => Given {
+    content,
+    filled: record_facts(content).filter(it => cells.has(it.0)),
+  })
+
+  full = records.flat_map(it => if it.content is :deal(_) {
+    record_facts(it.content)
+  } else {
+    it.filled
+  })
+
   Listing {
     company,
-    records: contents.map(content => Given {
-      content,
-      filled: record_facts(content).filter(it => cells.has(it.0)),
-    }),
-    fingerprint: fingerprint(company_facts(company) + contents.flat_map(record_facts)),
+    records,
+    fingerprint: fingerprint(company_facts(company) + records.flat_map(it => it.filled)),
+    full_fingerprint: fingerprint(company_facts(company) + full),
   }
 }
 

@@ -68,8 +68,11 @@ test "a row's fingerprint doesn't depend on its spelling, or on the order of its
     (usual, "E\u{301}clair,Salem,Roof,,,03/04/2027"),
     ("Closing date,Fax,Deal,Role,Town,Name", "3/4/2027,555,Roof,,Salem,Éclair"),
   )
-  expect listing_of(other_headings, other).fingerprint
-    == listing_of(usual, "Éclair,Salem,Roof,,,3/4/2027").fingerprint
+  plain = listing_of(usual, "Éclair,Salem,Roof,,,3/4/2027")
+  listing = listing_of(other_headings, other)
+  expect listing.full_fingerprint == plain.full_fingerprint
+  expect listing.fingerprint
+    == if other.contains("lead") { plain.full_fingerprint } else { plain.fingerprint }
 }
 
 test "rows that differ in any cell have different fingerprints" {
