@@ -9,15 +9,29 @@ A book of companies, contacts and deals for a small sales team. It finds the cus
 
 Serve the release at the top of a site, from a host that answers unknown paths with index.html.
 
+## A question for the owner
+
+**Should a split bring back a record that you've moved to another company?** The brief says that splitting returns every original record to its original company, and the ticket for Move makes no exception. So it does: if Birch is merged into Acme, and its contact Bo is then moved to Cedar, splitting that merge returns Bo to Birch. The page says so before the move and before the split. If a move should be final, the brief's rule needs that exception.
+
 ## Using it
 
 The first visit opens a sample book, with duplicates to merge and a mistaken merge to split.
 
-- **Companies, Contacts and Deals** are lists with a detail pane. Contacts, deals and notes are added on their company's page.
+- **Companies, Contacts and Deals** are lists with a detail pane. Contacts, deals and notes are added on their company's page, and each has buttons to edit, move and delete it.
 - **Duplicates** shows pairs whose names, phones, addresses or websites look alike, and says why. Merge a pair, or mark it as different. For any other pair, choose "Merge with…" in a company's menu.
 - **Merges** lists every merge. Any one can be split, even from under later ones. You're asked who gets each contact, deal, note and edit of a company's field that's newer than the merge.
 - **Import and backup** reads companies, contacts, deals and notes from CSV, downloads or restores the whole book, and starts an empty one.
 - Ctrl+K or ⌘K searches companies, contacts and deals by name, and shows the other shortcuts. The latest change can be undone from its notice.
+
+## Moving a record
+
+Move asks which company gets a contact, deal or note, and then asks you to confirm. It searches the listed companies as "Merge with…" does, and leaves out the one that has the record. Each is shown with its details, and those that share a name also with their records and the number in their link.
+
+- The record keeps its link, its date and all that's in it. If the company has one just like it, it then has both.
+- If another tab has deleted the record or the chosen company, or has put the record there already, nothing moves, and the page says why. If it has merged that company, the survivor gets the record.
+- **A record that's moved into a merged company is newer than its merges,** whatever its date, so a split asks who gets it.
+- **A record that's moved before a merge** is an original of the company that it was moved to.
+- **An original that's moved after a merge goes back if that merge is split,** from wherever it is, as if it had never been moved. The split's dialog lists it, and doesn't ask about it. An original is a record that either of the two companies had when they were merged. Any other record that's been moved away stays where it is.
 
 ## Importing a sheet
 
@@ -102,8 +116,8 @@ These are **only tested:**
 - A mark follows its two entries through later merges and splits.
 - If a split leaves blank a value that a remaining merge had picked, in any field, that pick is dropped for good, as if the kept company's value had been picked. Older merges are settled first, and later edits and picks still win. A value that was already blank stays picked, and so does one that changes to another value. The dialog's preview shows the result.
 - An original record that was corrected while merged goes back with its corrections, and one that was deleted stays deleted.
-- A record can't be moved to another company, except by a merge or a split. A company can only be deleted when it has no records and no merges, and is then deleted at once, with Undo.
-- Escape discards a form or an import's preview, as Cancel does.
+- A company can only be deleted when it has no records and no merges, and is then deleted at once, with Undo.
+- Escape discards a form, a move or an import's preview, as Cancel does.
 - A link only works with the book that it came from. Ids come from a counter, so in another book it can open another company.
 - The book is saved in one browser, which allows about 5 MB, so a team shares it by backup. A form saves just the fields that were changed in it. If another tab has changed one of those too, the save is refused and the form stays open.
 - A half-written note, a form with entries and a change that the browser had no room for are only in their tab, so the browser is told to ask before it closes or reloads. A phone may not ask.
