@@ -45,6 +45,7 @@ pub fn unreadable_book() -> Text? {
 table explain(refusal: Refusal) -> Str {
   :no_such_company   => "That company is no longer in the book."
   :no_such_record    => "That record is no longer in the book."
+  :already_there     => "That record is already with that company."
   :not_empty         => "A company can only be deleted when it has no records and no merges."
   :not_separate      => "One of those companies has since been merged or deleted."
   :not_merged        => "That merge has already been split."

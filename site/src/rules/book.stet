@@ -12,6 +12,7 @@ import ./revising { keeps_each_field, revise }
 
 part marking
 part merging
+part moving
 part splitting
 part value_lemmas
 
@@ -21,6 +22,7 @@ pub data Record { filing: Filing, added: Moment, content: Content }
 pub type Refusal =
   | no_such_company
   | no_such_record
+  | already_there
   | not_empty
   | not_separate
   | not_merged
@@ -82,7 +84,7 @@ pub type Book {
   claim every method except [rewrite_record, remove_record] {
     every id, record in old @records { @records.get(id)?.content == record.content }
   }
-  claim every method except [split] {
+  claim every method except [move_record, split] {
     every id, record in @records {
       if Int(id) < old @next_id { (old @records).get(id)?.filing == record.filing }
     }
