@@ -7,6 +7,7 @@ import ./changes {
 import ./details { CompanyId, Details, Field }
 import ./filing { Filing, Side, fits_after_split, is_shared_within_its_company }
 import ./forwarding { Forwarding, follows_its_keeper, is_within_the_keeper }
+import ./moves { Move, moved_from, moves_after_split }
 import ./records { Content, RecordId }
 import ./revising { keeps_each_field, revise }
 
@@ -37,6 +38,8 @@ pub type Book {
   pub readonly changes: List<Change> = [],
   pub readonly forwarding: Forwarding = Forwarding(),
   pub readonly different: List<(CompanyId, CompanyId)> = [],
+  // The moves that a split could take back, for each record that has any, oldest first.
+  pub readonly moves: Map<RecordId, List<Move>> = Map(),
   // The fingerprint of each row of a sheet that has been imported.
   pub readonly imported: Set<Text> = Set(),
   next_id: Int = 1,
@@ -62,6 +65,9 @@ pub type Book {
   claim every _, record in @records { record.filing.fits(@forwarding) }
   claim every change in @changes {
     if change is :edited(it) { it.filing.fits(@forwarding) }
+  }
+  claim every id, made in @moves {
+    @records.has(id) and every move in made { move.fits(@forwarding) }
   }
   // The merges and the forwarding say the same, so a hidden company always has a merge to split.
   claim every change in @changes {
@@ -91,6 +97,7 @@ pub type Book {
   }
   claim every method except [mark_different, mark_entries] { identical(@different, old @different) }
   claim every method except [remember_row] { identical(@imported, old @imported) }
+  claim every method except [move_record, remove_record, split] { identical(@moves, old @moves) }
   claim every method except [merge, split] { identical(@forwarding, old @forwarding) }
   claim every method except [edit_field, merge, split] { identical(@changes, old @changes) }
 
@@ -320,6 +327,7 @@ pub fn Book.remove_record(edit self, id: RecordId) {
 
   if not @records.has(id) { fail Refusal.no_such_record }
   @records.swap_remove(id)
+  @moves.swap_remove(id)
 }
 
 pub fn Book.remember_row(edit self, fingerprint: Str) {

@@ -144,6 +144,7 @@ spec fn keeps_everything(before: Book, after: Book) -> Bool {
     and (every id, record in before.records { after.records.get(id) == record })
     and identical(after.changes, before.changes)
     and identical(after.forwarding, before.forwarding)
+    and identical(after.moves, before.moves)
     and identical(after.different, before.different)
 }
 

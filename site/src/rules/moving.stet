@@ -20,7 +20,7 @@ pub fn Book.move_record(edit self, id: RecordId, company: CompanyId) {
     other == id or @records.get(other) == before.records.get(other)
   }
 
-  claim identical(self, Book { ..before, records: @records })
+  claim identical(self, Book { ..before, records: @records, moves: @moves })
 
   // A split of any merge that made that company will count it as newer.
   claim if succeeds {
@@ -33,5 +33,41 @@ pub fn Book.move_record(edit self, id: RecordId, company: CompanyId) {
   if not @records.has(id) { fail Refusal.no_such_record }
   home = @open(company) else fail Refusal.no_such_company
   if @owner(@records[id]) == home { fail Refusal.already_there }
+  from = copy @records[id].filing
+  merges = @merges_of(from)
+  if not merges.is_empty() { @moves.get_or_insert(id, []).push(Move { from, merges }) }
   @records[id].filing = Filing.under(home, @forwarding)
+}
+
+// The merges that a record is an original of, each by the company that it absorbed.
+fn Book.merges_of(self, filing: Filing) -> List<CompanyId> {
+  merges = @merges()
+  var found = List<CompanyId>()
+  for at, merge in merges {
+    if @forwarding.is_within(filing.home, merge.kept)
+        and not filing.is_newer_than_merge(merge.absorbed)
+        and not merges[at + 1..].any(later => @brings(later, filing.home, merge.kept)) {
+      found.push(merge.absorbed)
+    }
+  }
+
+  found
+}
+
+// Whether this is the merge that made `entry` a part of `company`.
+fn Book.brings(self, merge: Merge, entry: CompanyId, company: CompanyId) -> Bool {
+  merge.kept == company and @forwarding.is_within(entry, merge.absorbed)
+}
+
+pub fn Book.moves_of(self, id: RecordId) -> List<Move> { @moves.get(id) else [] }
+
+// The filing that the split of `leaving` goes by. For an original of that merge, it's the one from
+// before any moves.
+pub fn Book.filing_for(self, id: RecordId, leaving: CompanyId) -> Filing {
+  moved_from(@moves_of(id), leaving) else @records[id].filing
+}
+
+// Whether the split of `leaving` has to ask who gets a record.
+pub fn Book.is_newer(self, id: RecordId, leaving: CompanyId) -> Bool {
+  @filing_for(id, leaving).is_newer_than_merge(leaving)
 }

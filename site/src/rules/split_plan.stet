@@ -11,8 +11,8 @@ pub data Question { key id: RecordId, at: Moment, subject: Subject }
 
 // Returns everything that's newer than the merge, in the order that it was added.
 pub fn questions_for(book: Book, leaving: CompanyId) -> List<Question> {
-  claim every id, record in book.records {
-    if record.filing.is_newer_than_merge(leaving) {
+  claim every id, _ in book.records {
+    if book.is_newer(id, leaving) {
       any it in result { it.id == id }
     }
   }
@@ -26,7 +26,7 @@ pub fn questions_for(book: Book, leaving: CompanyId) -> List<Question> {
     match it.subject {
       :record(content) => book.records.get(it.id) is some(record)
         and record.content == content
-        and record.filing.is_newer_than_merge(leaving)
+        and book.is_newer(it.id, leaving)
       :edited(newer) => newer.id == it.id and book.newer_edits(leaving).has(newer)
     }
   }
@@ -71,15 +71,16 @@ pub fn carry_out(edit book: Book, leaving: CompanyId, answers: Answers, marks_di
   // The button does what the split does: originals go home, and the rest go where they're told.
   claim if succeeds {
     every id, record in before.records {
-      goes = if record.filing.is_newer_than_merge(leaving) {
+      home = before.filing_for(id, leaving).home
+      goes = if before.is_newer(id, leaving) {
         answers.get(id) == :leaves
       } else {
-        before.forwarding.is_within(record.filing.home, leaving)
+        before.forwarding.is_within(home, leaving)
       }
 
       book.records.get(id) is some(after)
         and after.content == record.content
-        and book.owner(after) == if goes { leaving } else { before.owner(record) }
+        and book.owner(after) == if goes { leaving } else { before.survivor(home) }
     }
   }
 

@@ -21,11 +21,12 @@ pub fn Book.split(edit self, leaving: CompanyId, answers: Answers) {
     }
   }
 
-  // An older record keeps its home, whatever the answers say. A newer one goes where it's told.
+  // An older record keeps its home, or gets it back, whatever the answers say. A newer one goes
+  // where it's told.
   claim if succeeds {
     every id, record in before.records {
-      if not record.filing.is_newer_than_merge(leaving) {
-        @records.get(id) == record
+      if not before.is_newer(id, leaving) {
+        @records.get(id) == Record { ..record, filing: before.filing_for(id, leaving) }
       } else {
         answers.has(id)
           and @owner(@records[id])
@@ -63,14 +64,16 @@ pub fn Book.split(edit self, leaving: CompanyId, answers: Answers) {
 
   if not @forwarding.is_merged(leaving) { fail Refusal.not_merged }
   if not @is_answered(leaving, answers) { fail Refusal.unanswered }
+  (records, moves) = (@refile_records(leaving, answers), @refile_moves(leaving, answers))
   @changes = @refile_changes(leaving, answers)
-  @records = refile_records(@records, leaving, answers, @forwarding)
+  @records = records
+  @moves = moves
   @forwarding.cut(leaving)
 
   // The rest is proof that each filing fits the new forwarding.
   prove every id, record in @records { record.filing.fits(@forwarding) } by {
     fits_after_split(
-      before.records[id].filing,
+      before.filing_for(id, leaving),
       leaving,
       answers.get(id),
       before.forwarding,
@@ -150,9 +153,9 @@ pub spec fn gets_edit(
   }
 }
 
-// The records that were added while `leaving` was part of their company.
+// The records that were added or moved in while `leaving` was part of their company.
 pub fn Book.newer_records(self, leaving: CompanyId) -> Map<RecordId, Record> {
-  @records.filter((_, record) => record.filing.is_newer_than_merge(leaving))
+  @records.filter((id, _) => @is_newer(id, leaving))
 }
 
 pub fn Book.newer_edits(self, leaving: CompanyId) -> List<Edit> {
@@ -168,31 +171,34 @@ pub fn Book.newer_edits(self, leaving: CompanyId) -> List<Edit> {
 }
 
 pub fn Book.is_answered(self, leaving: CompanyId, answers: Answers) -> Bool {
-  @records.all((id, record) => answers.has(id) or not record.filing.is_newer_than_merge(leaving))
+  @records.all((id, _) => answers.has(id) or not @is_newer(id, leaving))
     and @newer_edits(leaving).all(it => answers.has(it.id))
 }
 
-fn refile_records(
-  records: Map<RecordId, Record>,
-  leaving: CompanyId,
-  answers: Answers,
-  before: Forwarding,
-) -> Map<RecordId, Record> {
-  claim every id: RecordId { result.has(id) == records.has(id) }
-  claim every id, record in result {
-    record == refile(records[id], leaving, answers.get(id), before)
-  }
+fn Book.refile_records(self, leaving: CompanyId, answers: Answers) -> Map<RecordId, Record> {
+  claim every id: RecordId { result.has(id) == @records.has(id) }
+  claim every id, record in result { record == @refile(id, leaving, answers.get(id)) }
 
   var refiled = Map<RecordId, Record>()
-  for id, record in records {
-    refiled[id] = refile(record, leaving, answers.get(id), before)
-  }
-
+  for id, _ in @records { refiled[id] = @refile(id, leaving, answers.get(id)) }
   refiled
 }
 
-fn refile(record: Record, leaving: CompanyId, answer: Side?, before: Forwarding) -> Record {
-  Record { ..record, filing: record.filing.after_split(leaving, answer, before) }
+fn Book.refile(self, id: RecordId, leaving: CompanyId, answer: Side?) -> Record {
+  filing = @filing_for(id, leaving).after_split(leaving, answer, @forwarding)
+  Record { ..@records[id], filing }
+}
+
+fn Book.refile_moves(self, leaving: CompanyId, answers: Answers) -> Map<RecordId, List<Move>> {
+  var refiled = Map<RecordId, List<Move>>()
+  for id, made in @moves {
+    // An answer also holds for where the record was from, so that a later split doesn't undo it.
+    answer = if @is_newer(id, leaving) { answers.get(id) } else { none }
+    standing = moves_after_split(made, leaving, answer, @forwarding)
+    if not standing.is_empty() { refiled[id] = standing }
+  }
+
+  refiled
 }
 
 // Drops the merge itself, which gives each side its own values back. A later merge may have picked
