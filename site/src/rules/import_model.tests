@@ -145,7 +145,7 @@ fn write_sheet(edit dice: random.Rng, rows: [PlainRow]) -> Text {
 fn change_something(edit dice: random.Rng, edit book: Book) {
   if book.companies().is_empty() { return }
   (one, other) = (draw(edit dice, book.companies()), draw(edit dice, book.companies()))
-  match dice.below(7) {
+  match dice.below(8) {
     0 => book.edit_field(one, :name, draw(edit dice, ["Acme", "Elm"]), now)
     1 => book.edit_field(one, :city, draw(edit dice, ["Reno", ""]), now)
     2 | 3 => if one != other {
@@ -158,11 +158,14 @@ fn change_something(edit dice: random.Rng, edit book: Book) {
       for id in book.attached(one).keys() { book.remove_record(id) }
       if book.can_remove_company(one) { book.remove_company(one) }
     }
+    6 => if one != other and book.attached(one).keys().first() is some(id) {
+      book.move_record(id, other)
+    }
     else => book = read_backup(write_backup(book)) else panic("the backup was refused")
   }
 }
 
-test "imports between edits, deletions, merges and splits agree with the model" (seed: u32) {
+test "imports between edits, deletions, moves, merges and splits agree with the model" (seed: u32) {
   var dice = random.new(seed), book = Book(), memory = Set<PlainRow>()
   var known = List<PlainRow>()
   for _ in 0..8 {

@@ -3,7 +3,7 @@
 import random
 import ../matching/matches { Match }
 import ../matching/suggestions { suggest }
-import ./book { Answers, Book }
+import ./book { Answers, Book, Refusal }
 import ./details { CompanyId, Details, Field }
 import ./helpers { now }
 import ./records { RecordId }
@@ -16,13 +16,21 @@ type Pick = Int where 0 <= it < 5
 type Step =
   | add_note(Pick)
   | delete_note(Pick)
+  | move_note(Pick, to: Pick)
   | edit_field(Pick, is_phone: Bool)
   | clear_phone(Pick)
   | mark(Pick, Pick)
   | merge(Pick, Pick, coin_flips: u8)
   | split(Pick, coin_flips: u8, marks_different: Bool)
 
-type PlainMerge { kept: CompanyId, brought: List<RecordId>, newer: List<RecordId> = [] }
+type PlainMerge {
+  kept: CompanyId,
+  brought: List<RecordId>,
+  originals: List<RecordId>,
+  newer: List<RecordId> = [],
+  // The stand-ins of the originals that have been moved.
+  missing: List<RecordId> = [],
+}
 
 // A value that's typed into a company's field, or copied there by a merge.
 type Origin = typed(RecordId, Text) | copied_from(CompanyId)
@@ -32,6 +40,8 @@ type Model {
   // Edits have owners too, and move as the notes do.
   owners: Map<RecordId, CompanyId> = Map(),
   notes: List<RecordId> = [],
+  // A note that's moved leaves a stand-in, which goes wherever the note would have gone.
+  stand_ins: List<(RecordId, RecordId)> = [],
   writes: List<Write> = [],
   merges: Map<CompanyId, PlainMerge> = Map(),
   marks: Set<(CompanyId, CompanyId)> = Set(),
@@ -66,13 +76,60 @@ fn Model.add(edit self, record: RecordId, company: CompanyId) {
   }
 }
 
-fn Model.forget(edit self, record: RecordId) {
+fn PlainMerge.retain(edit self, is_kept: fn(RecordId) -> Bool) {
+  @brought.retain(is_kept)
+  @originals.retain(is_kept)
+  @newer.retain(is_kept)
+  @missing.retain(is_kept)
+}
+
+fn Model.unfile(edit self, record: RecordId) {
   @owners.swap_remove(record)
+  for absorbed in @merges.keys() { @merges[absorbed].retain(id => id != record) }
+}
+
+fn Model.forget(edit self, record: RecordId) {
+  @unfile(record)
+  for stand_in in @stand_ins_of(record) { @unfile(stand_in) }
   @notes.retain(id => id != record)
   @writes.retain(write => not (write.origin is :typed(id, _) and id == record))
+}
+
+// Returns the oldest first.
+fn Model.stand_ins_of(self, note: RecordId) -> List<RecordId> {
+  @stand_ins.filter(it => it.1 == note).map(it => it.0)
+}
+
+fn Model.put_in_place_of(edit self, record: RecordId, other: RecordId) {
+  @unfile(record)
+  @owners[record] = @owners[other]
   for absorbed in @merges.keys() {
-    @merges[absorbed].brought.retain(id => id != record)
-    @merges[absorbed].newer.retain(id => id != record)
+    edit merge = @merges[absorbed]
+    if merge.brought.has(other) { merge.brought.push(record) }
+    if merge.originals.has(other) { merge.originals.push(record) }
+    if merge.newer.has(other) { merge.newer.push(record) }
+  }
+
+  @unfile(other)
+}
+
+fn Model.move(edit self, note: RecordId, company: CompanyId) {
+  stand_in = RecordId(-1 - @stand_ins.size)
+  @stand_ins.push((stand_in, note))
+  @put_in_place_of(stand_in, note)
+  for absorbed in @merges.keys() {
+    if @merges[absorbed].originals.has(stand_in) { @merges[absorbed].missing.push(stand_in) }
+  }
+
+  @add(note, company)
+}
+
+fn Model.bring_back_originals(edit self, leaving: CompanyId) {
+  for note in copy @notes {
+    stand_ins = @stand_ins_of(note)
+    at = stand_ins.find_where(it => @merges[leaving].missing.has(it)) else continue
+    @put_in_place_of(note, stand_ins[at])
+    for later in stand_ins[at + 1..] { @unfile(later) }
   }
 }
 
@@ -100,7 +157,8 @@ fn Model.mark(edit self, first: CompanyId, second: CompanyId) {
 fn Model.merge(edit self, kept: CompanyId, absorbed: CompanyId, taken: [Field]) {
   brought = @owners.keys().filter(record => @owners[record] == absorbed)
   for record in brought { @owners[record] = kept }
-  @merges[absorbed] = PlainMerge { kept, brought }
+  originals = @owners.keys().filter(record => @owners[record] == kept)
+  @merges[absorbed] = PlainMerge { kept, brought, originals }
   for field in taken {
     @writes.push(Write { company: kept, field, origin: :copied_from(absorbed) })
   }
@@ -109,13 +167,15 @@ fn Model.merge(edit self, kept: CompanyId, absorbed: CompanyId, taken: [Field]) 
 fn Model.split(edit self, leaving: CompanyId, answers: Answers) {
   before = copy self
   merge = @merges.swap_remove(leaving) else panic("only a merged company is split")
-  sent = merge.newer.filter(record => answers[record] == :leaves)
+  sent = answers.keys()
+    .filter(record => answers[record] == :leaves)
+    .flat_map(record => [record] + @stand_ins_of(record))
+    .filter(record => merge.newer.has(record))
   moving = merge.brought + sent
   for record in moving { @owners[record] = leaving }
   for absorbed in @merges.keys() {
     goes = @survivor(absorbed) == leaving
-    @merges[absorbed].brought.retain(record => moving.has(record) == goes)
-    @merges[absorbed].newer.retain(record => moving.has(record) == goes)
+    @merges[absorbed].retain(record => moving.has(record) == goes)
   }
 
   @writes.retain(write => write.origin != :copied_from(leaving))
@@ -147,6 +207,16 @@ fn take_step(edit book: Book, edit model: Model, step: Step, text: Str) {
       id = model.notes.get(pick) else return
       book.remove_record(id)
       model.forget(id)
+    }
+    :move_note(pick, to) => {
+      id = copy (model.notes.get(pick) else return)
+      if model.owners[id] == model.survivor(ids[to]) {
+        expect book.move_record(id, ids[to]) fails Refusal.already_there
+        return
+      }
+
+      book.move_record(id, ids[to])
+      model.move(id, model.survivor(ids[to]))
     }
     :edit_field(pick, is_phone) => {
       field: Field = if is_phone { :phone } else { :city }
@@ -180,7 +250,9 @@ fn split_both(
   coin_flips: u8,
   marks_different: Bool,
 ) {
-  newer = copy (model.merges.get(leaving) else return).newer
+  if not model.merges.has(leaving) { return }
+  model.bring_back_originals(leaving)
+  newer = model.merges[leaving].newer.filter(id => Int(id) > 0).sorted_by(id => Int(id))
   expect book.newer_records(leaving).keys().sorted_by(id => Int(id))
     == newer.filter(id => model.notes.has(id))
   expect questions_for(book, leaving).map(question => question.id) == newer
@@ -241,7 +313,7 @@ fn run(steps: [Step], coin_flips: u8) {
   expect read_backup(write_backup(book)) == book
 }
 
-test "any run of notes, edits, marks, merges and splits agrees with the model" (
+test "any run of notes, moves, edits, marks, merges and splits agrees with the model" (
   steps: List<Step>,
   coin_flips: u8,
 ) {
@@ -251,15 +323,16 @@ test "any run of notes, edits, marks, merges and splits agrees with the model" (
 // Generated lists are mostly too short to split a merge from under several others.
 test "a long run agrees with the model" (seed: u32) {
   var dice = random.new(seed)
-  steps = List.filled_by(60, _ => {
+  steps = List.filled_by(80, _ => {
     (one, other, coin_flips) = (dice.below(5), dice.below(5), u8(dice.below(256)))
-    match dice.below(21) {
+    match dice.below(27) {
       0..=2 => Step.add_note(one)
       3 => Step.delete_note(one)
       4..=9 => Step.edit_field(one, other > 0)
       10 => Step.mark(one, other)
       11..=15 => Step.merge(one, other, coin_flips)
       16 => Step.clear_phone(one)
+      17..=22 => Step.move_note(one, other)
       else => Step.split(one, coin_flips, other == 0)
     }
   })
