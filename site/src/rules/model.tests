@@ -339,3 +339,20 @@ test "a long run agrees with the model" (seed: u32) {
 
   run(steps, u8(dice.below(256)))
 }
+
+// The run above seldom moves one note several times between the merges that it's an original of.
+test "a long run of moves, merges and splits agrees with the model" (seed: u32) {
+  set_time_limit(120s)
+  var dice = random.new(seed)
+  steps = List.filled_by(150, at => {
+    (one, other) = (dice.below(5), dice.below(5))
+    match dice.below(8) {
+      _ if at < 5 => Step.add_note(one)
+      0 | 1 => Step.move_note(one, other)
+      2..=4 => Step.merge(one, other, 0)
+      else => Step.split(one, u8(dice.below(256)), false)
+    }
+  })
+
+  run(steps, 0)
+}

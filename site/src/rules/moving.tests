@@ -106,6 +106,16 @@ test "a later split doesn't undo an answer about a record that was moved out and
   expect notes_of(book, birch) == ["Birch's", "Newer"]
 }
 
+test "a record that's moved from one merged company by way of another ends up with the first" {
+  var (book, [acme, birch, cedar, dune]) = merged_pair()
+  note = book.records.key_at(1)
+  book.move_record(note, cedar)
+  book.merge(cedar, dune, [], now)
+  book.move_record(note, acme)
+  for leaving in each([birch, dune], [dune, birch]) { book.split(leaving, Map()) }
+  expect notes_of(book, birch) == ["Birch's"]
+}
+
 test "an original that's moved and then deleted stays deleted" {
   var (book, [_, birch, cedar, _]) = merged_pair()
   note = book.records.key_at(1)
