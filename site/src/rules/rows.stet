@@ -1,6 +1,7 @@
 // The book as the page's lists show it, with their counts and totals.
 import fields
 import time
+import unicode
 import ./book { Book, Record }
 import ./details { CompanyId }
 import ./records { Dollars, RecordId, Stage }
@@ -82,6 +83,17 @@ pub fn aliases(book: Book, company: CompanyId) -> List<Text> {
   }
 
   names
+}
+
+// The names that several companies go by, each as its `unicode.name_key`.
+pub fn shared_names(companies: [CompanyRow]) -> Set<Text> {
+  var seen = Set<Text>(), shared = Set<Text>()
+  for company in companies {
+    name = unicode.name_key(company.name)
+    if seen.has(name) { shared.add(name) } else { seen.add(name) }
+  }
+
+  shared
 }
 
 pub fn contact_rows(book: Book) -> List<ContactRow> {

@@ -1,13 +1,14 @@
 // The one dialog that's open. It's drawn by the frame, so it outlasts the row that opened it.
 import widgets/dialog
 import ../rules/details { CompanyId }
-import ../rules/records { Content }
+import ../rules/records { Content, RecordId }
 import ../rules/sheet { Sheet }
 import ./commands { SearchPalette }
 import ./company_form { CompanyForm }
 import ./files_dialog { FilesDialog }
 import ./import_dialog { ImportDialog }
 import ./merge_dialog { MergeDialog, PartnerPicker }
+import ./move_dialog { MoveDialog }
 import ./record_forms { RecordForm, Target }
 import ./split_dialog { SplitDialog }
 
@@ -15,6 +16,7 @@ pub type Request =
   | new_company
   | edit_company(CompanyId)
   | record(Target, Content)
+  | move(RecordId, Content)
   | find_partner(CompanyId)
   | merge(kept: CompanyId, absorbed: CompanyId)
   | split(leaving: CompanyId)
@@ -44,6 +46,7 @@ pub view OpenDialog() {
     :new_company => <CompanyForm id={none}/>
     :edit_company(id) => <CompanyForm id={id}/>
     :record(target, content) => <RecordForm target={target} content={content}/>
+    :move(id, content) => <MoveDialog id={id} content={content}/>
     :find_partner(id) => <PartnerPicker id={id}/>
     :merge(kept, absorbed) => <MergeDialog kept={kept} absorbed={absorbed}/>
     :split(leaving) => <SplitDialog leaving={leaving}/>

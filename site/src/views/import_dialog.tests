@@ -8,7 +8,7 @@ import ./files_dialog { choose_file }
 
 with test_tabs
 
-fn open_book(book: Book) -> BrowserTab {
+pub fn open_book(book: Book) -> BrowserTab {
   tab = open_tab("/")
   tab.store(:unsent, "book", json.encode(book))
   tab

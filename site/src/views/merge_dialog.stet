@@ -2,14 +2,12 @@
 import avatar { Avatar }
 import icons { Icon }
 import router
-import text_search
-import widgets/combobox
 import widgets/dialog
 import ../rules/details { CompanyId, Details, Field }
 import ../rules/rows { describe_records }
 import ../store
 import ./dialogs { FormDialog }
-import ./parts { most_offered, opened_number }
+import ./parts { CompanySearch, opened_number }
 
 pub view MergeDialog(kept: CompanyId, absorbed: CompanyId) {
   // At first, the other company only fills in what the kept one leaves blank.
@@ -109,29 +107,15 @@ fn merge(kept: CompanyId, absorbed: CompanyId, taken: [Field], name: Str) {
 
 // Finds the other company, for a merge that the page hasn't suggested.
 pub view PartnerPicker(id: CompanyId) {
-  var typed = ""
-  live found = store.companies.filter(
-    row => row.id != id and text_search.contains("{row.name} {row.aliases}", @typed.trim())
-  )
-
   <dialog.Dialog aria-label="Merge with another company" on.close={dialogs.close()}>
     <h2>"Merge {store.book.name(id)} with…"</h2>
-    <combobox.Combobox
-      aria-label="Other company"
-      class="dialog-search"
-      placeholder="Type a name"
-      mode={:always_open}
-      text={@typed}
-      options={@found[..min(@found.size, most_offered)]}
-      on.input={@typed = value}
-      on.pick={dialogs.open(:merge(id, value.id))}
-    >
+    <CompanySearch except={id} on.pick={dialogs.open(:merge(id, value))}>
       view row(other) {
         <span>
           {other.name} " " <small class="muted">{other.city}</small>
         </span>
       }
-    </combobox.Combobox>
+    </CompanySearch>
     <footer><button on.click={dialogs.close()}>"Cancel"</button></footer>
   </dialog.Dialog>
 }

@@ -3,10 +3,13 @@ import avatar { Avatar }
 import icons { Icon }
 import locale
 import router
+import text_search
 import extra/panes { Pane, Panes }
+import widgets/combobox
 import widgets/relative_time { RelativeTime }
 import ../rules/details { CompanyId, Field }
 import ../rules/records { Dollars, Stage }
+import ../rules/rows { CompanyRow }
 import ../store
 
 // A combobox draws every option that it's given.
@@ -72,6 +75,27 @@ pub view CompanyLink(id: CompanyId) {
       <small>{dotted([@shown.industry, @shown.city])}</small>
     </div>
   </div>
+}
+
+// Finds a listed company by any of its names.
+pub view CompanySearch(except: CompanyId, on.pick: CompanyId, row: view(CompanyRow)) {
+  var typed = ""
+  live found = store.companies.filter(
+    it => it.id != except and text_search.contains("{it.name} {it.aliases}", @typed.trim())
+  )
+
+  <combobox.Combobox
+    aria-label="Other company"
+    class="dialog-search"
+    placeholder="Type a name"
+    mode={:always_open}
+    text={@typed}
+    options={@found[..min(@found.size, most_offered)]}
+    on.input={@typed = value}
+    on.pick={on.pick(value.id)}
+    row={row}
+    autofocus
+  />
 }
 
 pub view StageBadge(stage: Stage) {

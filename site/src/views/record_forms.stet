@@ -105,6 +105,14 @@ pub view RecordButtons(id: RecordId, on.delete) {
     </button>
     <button
       class="ghost icon small"
+      aria-label="Move {content.title()}"
+      data-tip="Move"
+      on.click={dialogs.open(:move(id, content))}
+    >
+      <Icon name={icons.arrow_right_left}/>
+    </button>
+    <button
+      class="ghost icon small"
       aria-label="Delete {content.title()}"
       data-tip="Delete"
       on.click={if await delete(id, content) { await on.delete() }}
