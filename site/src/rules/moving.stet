@@ -59,6 +59,11 @@ fn Book.brings(self, merge: Merge, entry: CompanyId, company: CompanyId) -> Bool
   merge.kept == company and @forwarding.is_within(entry, merge.absorbed)
 }
 
+// Whether a split could take back a move of this record that's made now.
+pub fn Book.is_an_original(self, id: RecordId) -> Bool {
+  @moves.has(id) or (@records.get(id) is some(record) and not @merges_of(record.filing).is_empty())
+}
+
 pub fn Book.moves_of(self, id: RecordId) -> List<Move> { @moves.get(id) else [] }
 
 // The filing that the split of `leaving` goes by. For an original of that merge, it's the one from

@@ -3,6 +3,7 @@ import ./book { Answers, Book, Refusal }
 import ./changes { Edit }
 import ./details { CompanyId, Details }
 import ./filing { Side }
+import ./moves { moved_from }
 import ./records { Content, RecordId }
 import ./rows { describe_records }
 
@@ -48,6 +49,18 @@ pub fn questions_for(book: Book, leaving: CompanyId) -> List<Question> {
     .map(it => Question { id: it.id, at: it.at, subject: :edited(it) })
   prove every id: RecordId { questions.count(it => it.id == id) <= 1 }
   questions.sorted_by(question => Int(question.id))
+}
+
+// An original that's been moved to `owner`, and the side that gets it back.
+pub data Return { key id: RecordId, content: Content, owner: CompanyId, side: Side }
+
+pub fn returns_for(book: Book, leaving: CompanyId) -> List<Return> {
+  book.moves.filter_map((id, made) => {
+    from = try moved_from(made, leaving)
+    record = book.records[id]
+    side: Side = if book.forwarding.is_within(from.home, leaving) { :leaves } else { :stays }
+    Return { id, content: record.content, owner: book.owner(record), side }
+  })
 }
 
 pub data Preview { details: Details, records: Text }

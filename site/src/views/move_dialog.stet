@@ -24,6 +24,11 @@ pub view MoveDialog(id: RecordId, content: Content) {
         <Candidate id={target}/>
         <button class="small" on.click={@chosen = none}>"Choose another"</button>
       </div>
+      if store.book.is_an_original(id) {
+        <p class="muted">
+          "This {content.noun()} has been through a merge. If you ever split that merge, it will go back to its original company."
+        </p>
+      }
     } else {
       if @chosen is not none {
         <p class="alert warning" role="alert">

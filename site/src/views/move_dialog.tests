@@ -236,3 +236,28 @@ test "companies of one name can be told apart, even if all their details are the
   tab.visit("/companies/4")
   expect tab.is_visible("Contacts (1)")
 }
+
+test "a move and a split both say that an original goes back, and a newer record stays moved" {
+  set_time_limit(120s)
+  tab = open_tab("/companies/31")
+  for (name, is_original) in [
+    ("Greta Lindqvist", true), ("Colin Reyes", true), ("Amira Haddad", false),
+  ] {
+    choose(tab, name, "Kestral")
+    expect tab.has_text(css("dialog"), "it will go back to its original company") == is_original
+    tab.click("Move")
+  }
+
+  tab.reload()
+  tab.click("Split off Harbour Light Hotel")
+  expect tab.texts(css(".returns li")) == [
+    "Greta Lindqvist Contact · General manager · Now at Kestral Freight, and goes back to Harbor Light Hotel",
+    "Colin Reyes Contact · Facilities lead · Now at Kestral Freight, and goes back to Harbour Light Hotel",
+  ]
+  expect tab.texts(css(".gets")) == ["1 contact, 1 deal and 1 note", "1 contact and 1 deal"]
+  expect tab.is_visible("3 to decide")
+  for button in ["Give all to Harbor Light Hotel", "Split companies"] { tab.click(button) }
+  expect contacts_at(tab, "Harbor Light Hotel") == ["Greta Lindqvist"]
+  expect contacts_at(tab, "Harbour Light Hotel") == ["Colin Reyes"]
+  expect contacts_at(tab, "Kestral Freight") == ["Priya Nair", "Amira Haddad"]
+}

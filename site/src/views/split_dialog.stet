@@ -3,7 +3,7 @@ import avatar { Avatar }
 import ../rules/book { Answers }
 import ../rules/details { CompanyId, Details, Field }
 import ../rules/filing { Side }
-import ../rules/split_plan { Preview, Question, Subject, carry_out, preview, questions_for }
+import ../rules/split_plan { Preview, Question, Return, Subject, carry_out, preview, questions_for, returns_for }
 import ../store
 import ./dialogs { FormDialog }
 import ./parts { When, dotted, money }
@@ -34,6 +34,7 @@ pub view SplitDialog(leaving: CompanyId) {
           }
         }
       </div>
+      <Returns returns={returns_for(store.book, leaving)} labels={@labels}/>
       if @questions.is_empty() {
         <p>"Nothing has been added since the merge, so there’s nothing to decide."</p>
       } else {
@@ -103,6 +104,25 @@ view SideCard(outcome: Preview) {
       <dd class="gets">{outcome.records}</dd>
     </dl>
   </div>
+}
+
+// These change another company's page, so they mustn't come as a surprise.
+view Returns(returns: [Return], labels: [Details]) {
+  if returns.is_empty() { return }
+  <h3>"Moved since the merge, and going back"</h3>
+  <ul class="list returns">
+    for it in returns {
+      (title, kind) = describe(:record(it.content))
+      <li>
+        <div>
+          {title}
+          <small>
+            "{kind} · Now at {store.book.name(it.owner)}, and goes back to {labels[Int(it.side)].name}"
+          </small>
+        </div>
+      </li>
+    }
+  </ul>
 }
 
 view Prompt(question: Question, labels: [Details], answer: Side?, on.answer: Side) {
