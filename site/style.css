@@ -94,6 +94,7 @@ dialog h2 { font-family: var(--font-heading); font-size: 1.4rem; overflow-wrap: 
 .dialog-search { width: 100% }
 dialog:has(.dialog-search), dialog.move { width: 36rem; margin-top: 12vh }
 dialog [role=listbox] { max-height: min(22rem, 50vh); overflow-y: auto }
+.move [role=option] { white-space: normal }
 .file-jobs li { flex-wrap: wrap }
 .file-jobs li > div { flex: 1 1 12rem }
 .named .sample { display: -webkit-box; -webkit-box-orient: vertical; -webkit-line-clamp: 2; overflow: hidden }

@@ -47,6 +47,20 @@ test "a large book can be searched and merged" {
   expect tab.texts(css("h2")) == ["Person 777"]
 }
 
+test "a record of a large book can be moved" {
+  set_time_limit(120s)
+  large = large_book()
+  tab = open_tab("/contacts/602")
+  tab.store(:unsent, "book", json.encode(large))
+  tab.click("Move Person 150")
+  expect tab.count(css("[role=option]")) == 50
+  last = large.name(large.companies()[899])
+  tab.type("Other company", last)
+  tab.press("enter")
+  tab.click("Move")
+  expect tab.texts(css("hgroup > *")) == ["Person 150", last]
+}
+
 test "clicking and typing at random never makes the page panic" {
   set_time_limit(120s)
   open_tab(each("/companies/1", "/duplicates", "/merges")).run_random_steps(60)

@@ -15,7 +15,7 @@ pub view MoveDialog(id: RecordId, content: Content) {
   live target = if @chosen is some(chosen) { store.book.open(chosen) } else { none }
 
   <dialog.Dialog aria-label="Move to another company" class="move" on.close={dialogs.close()}>
-    <h2>"Move this {content.noun()} to…"</h2>
+    <h2>"Move this {content.noun()} to another company"</h2>
     <div class="named"><p class="sample">{content.title()}</p></div>
     if @owner is not some(owner) {
       <p class="alert warning" role="alert">"This {content.noun()} is no longer in the book."</p>

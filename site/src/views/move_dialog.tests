@@ -221,7 +221,6 @@ test "companies of one name can be told apart, even if all their details are the
   }
 
   tab = open_book(book)
-  tab.resize(390, 800)
   tab.visit("/companies/1")
   tab.click("Move Bo")
   expect tab.texts(css("[role=option] small")) == [
@@ -230,11 +229,17 @@ test "companies of one name can be told apart, even if all their details are the
     "222 · Bend", "No. 4, with no records",
     "222 · Bend", "No. 5, with 1 contact",
   ]
-  expect not tab.overflows_horizontally(css("dialog"))
   tab.click(css("[role=option]", showing: "No. 4"))
   tab.click("Move")
   tab.visit("/companies/4")
   expect tab.is_visible("Contacts (1)")
+}
+
+test "on a phone, none of a company's details is cut off" {
+  tab = open_tab("/contacts/2")
+  tab.resize(390, 800)
+  tab.click("Move Dana Whitlock")
+  for part in ["dialog", "[role=listbox]"] { expect not tab.overflows_horizontally(css(part)) }
 }
 
 test "a move and a split both say that an original goes back, and a newer record stays moved" {
