@@ -68,11 +68,11 @@ pub fn Book.moves_of(self, id: RecordId) -> List<Move> { @moves.get(id) else [] 
 
 // The filing that the split of `leaving` goes by. For an original of that merge, it's the one from
 // before any moves.
-pub fn Book.filing_for(self, id: RecordId, leaving: CompanyId) -> Filing {
-  moved_from(@moves_of(id), leaving) else @records[id].filing
+pub fn Book.filing_for(self, id: RecordId, record: Record, leaving: CompanyId) -> Filing {
+  moved_from(@moves_of(id), leaving) else record.filing
 }
 
 // Whether the split of `leaving` has to ask who gets a record.
-pub fn Book.is_newer(self, id: RecordId, leaving: CompanyId) -> Bool {
-  @filing_for(id, leaving).is_newer_than_merge(leaving)
+pub fn Book.is_newer(self, id: RecordId, record: Record, leaving: CompanyId) -> Bool {
+  record.filing.is_newer_than_merge(leaving) and moved_from(@moves_of(id), leaving) is none
 }

@@ -12,8 +12,8 @@ pub data Question { key id: RecordId, at: Moment, subject: Subject }
 
 // Returns everything that's newer than the merge, in the order that it was added.
 pub fn questions_for(book: Book, leaving: CompanyId) -> List<Question> {
-  claim every id, _ in book.records {
-    if book.is_newer(id, leaving) {
+  claim every id, record in book.records {
+    if book.is_newer(id, record, leaving) {
       any it in result { it.id == id }
     }
   }
@@ -27,7 +27,7 @@ pub fn questions_for(book: Book, leaving: CompanyId) -> List<Question> {
     match it.subject {
       :record(content) => book.records.get(it.id) is some(record)
         and record.content == content
-        and book.is_newer(it.id, leaving)
+        and book.is_newer(it.id, record, leaving)
       :edited(newer) => newer.id == it.id and book.newer_edits(leaving).has(newer)
     }
   }
@@ -84,8 +84,8 @@ pub fn carry_out(edit book: Book, leaving: CompanyId, answers: Answers, marks_di
   // The button does what the split does: originals go home, and the rest go where they're told.
   claim if succeeds {
     every id, record in before.records {
-      home = before.filing_for(id, leaving).home
-      goes = if before.is_newer(id, leaving) {
+      home = before.filing_for(id, record, leaving).home
+      goes = if before.is_newer(id, record, leaving) {
         answers.get(id) == :leaves
       } else {
         before.forwarding.is_within(home, leaving)

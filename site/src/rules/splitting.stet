@@ -25,8 +25,8 @@ pub fn Book.split(edit self, leaving: CompanyId, answers: Answers) {
   // where it's told.
   claim if succeeds {
     every id, record in before.records {
-      if not before.is_newer(id, leaving) {
-        @records.get(id) == Record { ..record, filing: before.filing_for(id, leaving) }
+      if not before.is_newer(id, record, leaving) {
+        @records.get(id) == Record { ..record, filing: before.filing_for(id, record, leaving) }
       } else {
         answers.has(id)
           and @owner(@records[id])
@@ -73,7 +73,7 @@ pub fn Book.split(edit self, leaving: CompanyId, answers: Answers) {
   // The rest is proof that each filing fits the new forwarding.
   prove every id, record in @records { record.filing.fits(@forwarding) } by {
     fits_after_split(
-      before.filing_for(id, leaving),
+      before.filing_for(id, before.records[id], leaving),
       leaving,
       answers.get(id),
       before.forwarding,
@@ -155,7 +155,7 @@ pub spec fn gets_edit(
 
 // The records that were added or moved in while `leaving` was part of their company.
 pub fn Book.newer_records(self, leaving: CompanyId) -> Map<RecordId, Record> {
-  @records.filter((id, _) => @is_newer(id, leaving))
+  @records.filter((id, record) => @is_newer(id, record, leaving))
 }
 
 pub fn Book.newer_edits(self, leaving: CompanyId) -> List<Edit> {
@@ -171,29 +171,31 @@ pub fn Book.newer_edits(self, leaving: CompanyId) -> List<Edit> {
 }
 
 pub fn Book.is_answered(self, leaving: CompanyId, answers: Answers) -> Bool {
-  @records.all((id, _) => answers.has(id) or not @is_newer(id, leaving))
+  @records.all((id, record) => answers.has(id) or not @is_newer(id, record, leaving))
     and @newer_edits(leaving).all(it => answers.has(it.id))
 }
 
 fn Book.refile_records(self, leaving: CompanyId, answers: Answers) -> Map<RecordId, Record> {
   claim every id: RecordId { result.has(id) == @records.has(id) }
-  claim every id, record in result { record == @refile(id, leaving, answers.get(id)) }
+  claim every id, record in result {
+    record == @refile(id, @records[id], leaving, answers.get(id))
+  }
 
   var refiled = Map<RecordId, Record>()
-  for id, _ in @records { refiled[id] = @refile(id, leaving, answers.get(id)) }
+  for id, record in @records { refiled[id] = @refile(id, record, leaving, answers.get(id)) }
   refiled
 }
 
-fn Book.refile(self, id: RecordId, leaving: CompanyId, answer: Side?) -> Record {
-  filing = @filing_for(id, leaving).after_split(leaving, answer, @forwarding)
-  Record { ..@records[id], filing }
+fn Book.refile(self, id: RecordId, record: Record, leaving: CompanyId, answer: Side?) -> Record {
+  filing = @filing_for(id, record, leaving).after_split(leaving, answer, @forwarding)
+  Record { ..record, filing }
 }
 
 fn Book.refile_moves(self, leaving: CompanyId, answers: Answers) -> Map<RecordId, List<Move>> {
   var refiled = Map<RecordId, List<Move>>()
   for id, made in @moves {
     // An answer also holds for where the record was from, so that a later split doesn't undo it.
-    answer = if @is_newer(id, leaving) { answers.get(id) } else { none }
+    answer = if @is_newer(id, @records[id], leaving) { answers.get(id) } else { none }
     standing = moves_after_split(made, leaving, answer, @forwarding)
     if not standing.is_empty() { refiled[id] = standing }
   }
