@@ -6,8 +6,8 @@ import ./changes {
 }
 import ./details { CompanyId, Details, Field }
 import ./filing { Filing, Side, fits_after_split, is_shared_within_its_company }
-import ./forwarding { Forwarding, follows_its_keeper, is_within_the_keeper }
-import ./moves { Move, moved_from, moves_after_split }
+import ./forwarding { Forwarding, follows_its_keeper, has_the_same_survivor, is_within_the_keeper }
+import ./moves { Move, moved_from, moves_after_split, moves_fit_after_split }
 import ./records { Content, RecordId }
 import ./revising { keeps_each_field, revise }
 
@@ -214,6 +214,7 @@ pub fn Book.edit_field(edit self, company: CompanyId, field: Field, value: Str, 
 
   // It erases nothing that a split would give back.
   claim keeps_own_values(old self, self)
+  claim @merges() == old @merges()
 
   home = @open(company) else fail Refusal.no_such_company
   filing = Filing.under(home, @forwarding)
@@ -224,6 +225,7 @@ pub fn Book.edit_field(edit self, company: CompanyId, field: Field, value: Str, 
   )
   prove @changes == uncorrected(old @changes, filing, field)
   proof a_correction_is_harmless(old @changes, @forwarding, filing, field)
+  proof a_correction_drops_no_merge(old @changes, filing, field)
   prove every id: RecordId {
     @changes.count(it => it.has_id(id)) <= (old @changes).count(it => it.has_id(id))
   } by {
@@ -324,6 +326,7 @@ pub fn Book.rewrite_record(edit self, id: RecordId, seen: Content, typed: Conten
 pub fn Book.remove_record(edit self, id: RecordId) {
   claim succeeds == (old @records).has(id) and not @records.has(id)
   claim every other, record in old @records { other == id or @records.get(other) == record }
+  claim every other: RecordId { other == id or @moves.get(other) == (old @moves).get(other) }
 
   if not @records.has(id) { fail Refusal.no_such_record }
   @records.swap_remove(id)

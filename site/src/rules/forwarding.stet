@@ -67,6 +67,18 @@ pub proof fn is_within_the_keeper(forwarding: Forwarding, id: CompanyId, company
   }
 }
 
+pub proof fn has_the_same_survivor(forwarding: Forwarding, id: CompanyId, company: CompanyId) {
+  claim if forwarding.is_within(id, company) {
+    forwarding.survivor(id) == forwarding.survivor(company)
+  }
+
+  decreases forwarding.depth(id)
+
+  if id != company and forwarding.keeper(id) is some(next) {
+    has_the_same_survivor(forwarding, next, company)
+  }
+}
+
 // How many merges lie between an entry and its survivor.
 pub spec fn Forwarding.depth(self, id: CompanyId) -> Int { @trails.get(id)?.size else 0 }
 
@@ -92,6 +104,10 @@ pub fn Forwarding.join(edit self, kept: CompanyId, absorbed: CompanyId) {
     every company: CompanyId {
       company == kept or @is_within(id, company) == old @is_within(id, company)
     }
+  }
+
+  claim every id: CompanyId {
+    if old @is_within(id, kept) { @is_within(id, kept) }
   }
 
   var trails = Map<CompanyId, List<CompanyId>>()

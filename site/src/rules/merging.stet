@@ -5,6 +5,10 @@ pub fn Book.merge(edit self, kept: CompanyId, absorbed: CompanyId, taken: [Field
   claim succeeds == (kept != absorbed and old @stands(kept) and old @stands(absorbed))
   claim if fails { identical(self, old self) }
 
+  claim if succeeds {
+    @merges() == old @merges() + [Merge { kept, absorbed, at: now, taken }]
+  }
+
   // No contact, deal or note is lost or altered.
   claim identical(@records, old @records) and identical(@entered, old @entered)
 
@@ -52,7 +56,13 @@ pub fn Book.merges(self) -> List<Merge> {
     @forwarding.is_merged(id) == any it in result { it.absorbed == id }
   }
 
-  @changes.filter_map(change => if change is :merged(merge) { some(merge) } else { none })
+  claim every it in result { @forwarding.keeper(it.absorbed) == it.kept }
+
+  merges_in(@changes)
+}
+
+fn merges_in(changes: [Change]) -> List<Merge> {
+  changes.filter_map(change => if change is :merged(merge) { some(merge) } else { none })
 }
 
 // A company as it went into each merge in which it took another's values.

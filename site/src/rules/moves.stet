@@ -1,7 +1,7 @@
 // A split returns every original record to its original company, even one that's been moved since
 // the merge. So a move keeps where it was from, for as long as such a merge is in force.
 import ./details { CompanyId }
-import ./filing { Filing, Side }
+import ./filing { Filing, Side, fits_after_split }
 import ./forwarding { Forwarding }
 
 // `merges` are those that the record was an original of, each by the company that it absorbed.
@@ -39,5 +39,36 @@ pub fn moves_after_split(
 fn Move.after_split(self, leaving: CompanyId, answer: Side?, before: Forwarding) -> Move {
   from = @from.after_split(leaving, answer, before)
   goes = before.is_within(from.home, leaving)
-  Move { from, merges: @merges.filter(id => id != leaving and before.is_within(id, leaving) == goes) }
+  Move {
+    from,
+    merges: @merges.filter(id => id != leaving and before.is_within(id, leaving) == goes),
+  }
+}
+
+pub proof fn moves_fit_after_split(
+  moves: [Move],
+  leaving: CompanyId,
+  answer: Side?,
+  before: Forwarding,
+  after: Forwarding,
+) {
+  require every move in moves { move.fits(before) }
+  require every id: CompanyId { id == leaving or after.keeper(id) == before.keeper(id) }
+  require every id: CompanyId {
+    after.is_merged(id) == (id != leaving and before.is_merged(id))
+      and after.survivor(id)
+        == if before.is_within(id, leaving) { leaving } else { before.survivor(id) }
+  }
+
+  require every id: CompanyId {
+    every company: CompanyId {
+      if after.is_within(id, company) { before.is_within(id, company) }
+    }
+  }
+
+  claim every move in moves_after_split(moves, leaving, answer, before) { move.fits(after) }
+
+  prove every move in moves { move.after_split(leaving, answer, before).fits(after) } by {
+    fits_after_split(move.from, leaving, answer, before, after)
+  }
 }

@@ -17,7 +17,9 @@ pub fn Book.move_record(edit self, id: RecordId, company: CompanyId) {
 
   // Nothing is lost or copied, and nothing else changes.
   claim every other: RecordId {
-    other == id or @records.get(other) == before.records.get(other)
+    other == id
+      or (@records.get(other) == before.records.get(other)
+        and @moves.get(other) == before.moves.get(other))
   }
 
   claim identical(self, Book { ..before, records: @records, moves: @moves })
@@ -30,6 +32,9 @@ pub fn Book.move_record(edit self, id: RecordId, company: CompanyId) {
     }
   }
 
+  claim if succeeds { keeps_origins(before, self, id) }
+  claim if not before.is_an_original(id) { not @moves.has(id) }
+
   if not @records.has(id) { fail Refusal.no_such_record }
   home = @open(company) else fail Refusal.no_such_company
   if @owner(@records[id]) == home { fail Refusal.already_there }
@@ -39,23 +44,51 @@ pub fn Book.move_record(edit self, id: RecordId, company: CompanyId) {
   @records[id].filing = Filing.under(home, @forwarding)
 }
 
+// The split of any merge that the record is an original of will go by the same filing as before.
+pub spec fn keeps_origins(before: Book, after: Book, id: RecordId) -> Bool {
+  before.records.get(id) is some(record) and every at in 0..before.merges().size {
+    absorbed = before.merges()[at].absorbed
+    if moved_from(before.moves_of(id), absorbed) is not none
+        or before.is_original_at(record.filing, before.merges(), at) {
+      moved_from(after.moves_of(id), absorbed) == before.filing_for(id, record, absorbed)
+    }
+  }
+}
+
 // The merges that a record is an original of, each by the company that it absorbed.
 fn Book.merges_of(self, filing: Filing) -> List<CompanyId> {
+  claim every id: CompanyId {
+    result.has(id) == any at in 0..@merges().size {
+      @merges()[at].absorbed == id and @is_original_at(filing, @merges(), at)
+    }
+  }
+
+  claim every id in result {
+    @forwarding.is_merged(id)
+      and @survivor(id) == @survivor(filing.home)
+      and not filing.is_newer_than_merge(id)
+  }
+
   merges = @merges()
   var found = List<CompanyId>()
   for at, merge in merges {
-    if @forwarding.is_within(filing.home, merge.kept)
-        and not filing.is_newer_than_merge(merge.absorbed)
-        and not merges[at + 1..].any(later => @brings(later, filing.home, merge.kept)) {
-      found.push(merge.absorbed)
-    }
+    proof has_the_same_survivor(@forwarding, filing.home, merge.kept)
+    if @is_original_at(filing, merges, at) { found.push(merge.absorbed) }
   }
 
   found
 }
 
+// Whether either company had the record when `merges[at]` was made.
+pub fn Book.is_original_at(self, filing: Filing, merges: [Merge], at: Size) -> Bool {
+  merge = merges.get(at) else return false
+  @forwarding.is_within(filing.home, merge.kept)
+    and not filing.is_newer_than_merge(merge.absorbed)
+    and not merges[at + 1..].any(later => @brings(later, filing.home, merge.kept))
+}
+
 // Whether this is the merge that made `entry` a part of `company`.
-fn Book.brings(self, merge: Merge, entry: CompanyId, company: CompanyId) -> Bool {
+pub fn Book.brings(self, merge: Merge, entry: CompanyId, company: CompanyId) -> Bool {
   merge.kept == company and @forwarding.is_within(entry, merge.absorbed)
 }
 

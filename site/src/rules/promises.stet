@@ -2,10 +2,10 @@
 // those here are about any number of changes in any order. The page doesn't run this file.
 import ../matching/matches { Match }
 import ../matching/suggestions { Suggestion, suggest }
-import ./book { Answers, Book, gets_edit, keeps_own_values, source_is_an_entry }
+import ./book { Answers, Book, gets_edit, keeps_origins, keeps_own_values, source_is_an_entry }
 import ./changes { Merge, own_source, source_after }
 import ./details { CompanyId, Details, Field }
-import ./filing { Side, is_shared_within_its_company }
+import ./filing { Filing, Side, is_shared_within_its_company }
 import ./forwarding { is_within_its_survivor, is_within_the_keeper }
 import ./importing { Outcome, Reading, import_rows }
 import ./records { Content, RecordId }
@@ -19,14 +19,19 @@ pub type Step =
   | add_record(CompanyId, Content, Moment)
   | rewrite_record(RecordId, seen: Content, typed: Content)
   | remove_record(RecordId)
+  | move_record(RecordId, CompanyId)
   | mark_different(CompanyId, CompanyId)
   | mark_entries(CompanyId, CompanyId)
   | merge(CompanyId, CompanyId, List<Field>, Moment)
   | split(CompanyId, Answers)
   | remember_row(Text)
 
+fn Step.moves(self, id: RecordId) -> Bool { self is :move_record(moved, _) and moved == id }
+
+fn never_move(steps: [Step], id: RecordId) -> Bool { steps.all(step => not step.moves(id)) }
+
 fn take_step(edit book: Book, step: Step) {
-  // An old id never names a new record, and only a split refiles one.
+  // An old id never names a new record, and only a split or its own move refiles one.
   claim every id: RecordId {
     if (old book).has_issued(id) { book.has_issued(id) }
   }
@@ -35,10 +40,38 @@ fn take_step(edit book: Book, step: Step) {
     if (old book).has_issued(id) {
       (old book).records.get(id) is some(earlier)
         and if step is :split(_, _) {
-          record.filing.narrows(earlier.filing)
+          (old book).moves.has(id)
+            or (record.filing.narrows(earlier.filing) and not book.moves.has(id))
         } else {
-          record.filing == earlier.filing
+          step.moves(id)
+            or (record.filing == earlier.filing and book.moves.get(id) == (old book).moves.get(id))
         }
+    }
+  }
+
+  claim if succeeds and step is :move_record(id, _) { keeps_origins(old book, book, id) }
+  claim if succeeds and step is not :split(_, _) {
+    book.merges()
+      == if step is :merge(kept, absorbed, taken, at) {
+        (old book).merges() + [Merge { kept, absorbed, at, taken }]
+      } else {
+        (old book).merges()
+      }
+  }
+
+  claim if succeeds and step is :merge(kept, absorbed, _, _) {
+    kept != absorbed and (old book).stands(kept) and (old book).stands(absorbed)
+  }
+
+  claim if step is not :split(_, _) {
+    every id: CompanyId {
+      every company: CompanyId {
+        if (old book).forwarding.is_within(id, company) {
+          book.forwarding.is_within(id, company)
+        } else if book.forwarding.is_within(id, company) {
+          not book.forwarding.is_merged(company)
+        }
+      }
     }
   }
 
@@ -75,6 +108,7 @@ fn take_step(edit book: Book, step: Step) {
     :add_record(id, content, at) => _ = book.add_record(id, content, at)
     :rewrite_record(id, seen, typed) => book.rewrite_record(id, seen, typed)
     :remove_record(id) => book.remove_record(id)
+    :move_record(id, company) => book.move_record(id, company)
     :mark_different(first, second) => book.mark_different(first, second)
     :mark_entries(one, other) => book.mark_entries(one, other)
     :merge(kept, absorbed, taken, at) => book.merge(kept, absorbed, taken, at)
@@ -132,7 +166,8 @@ pub fn marked_entries_are_never_suggested(
 }
 
 // A record that's added to a company with no merges is with that company whenever it stands by
-// itself, however many merges and splits came in between, and whatever was answered.
+// itself, however many merges and splits came in between, and whatever was answered, until it's
+// moved.
 pub fn originals_come_home(
   edit book: Book,
   company: CompanyId,
@@ -141,15 +176,19 @@ pub fn originals_come_home(
   steps: [Step],
 ) -> RecordId {
   require book.stands(company) and book.forwarding.merged_into(company).is_empty()
-  claim if succeeds and book.records.get(result) is some(record) and book.stands(company) {
+  claim if succeeds
+      and never_move(steps, result)
+      and book.records.get(result) is some(record)
+      and book.stands(company) {
     book.owner(record) == company
   }
 
   id = book.add_record(company, content, now)
   for step in steps {
     invariant book.has_issued(id)
-    invariant if book.records.get(id) is some(record) {
+    invariant if never_move(steps, id) and book.records.get(id) is some(record) {
       record.filing.home == company
+        and not book.moves.has(id)
         and every other: CompanyId { not record.filing.is_newer_than_merge(other) }
     }
 
@@ -159,9 +198,11 @@ pub fn originals_come_home(
   id
 }
 
-// Whatever is merged, split and answered, a record stays with an entry of the company that had it.
+// Whatever is merged, split and answered, a record stays with an entry of the company that had it,
+// unless it's moved, or has a move for a split to take back.
 pub fn no_stranger_gets_a_record(edit book: Book, steps: [Step], id: RecordId) {
   require book.records.has(id)
+  proved require not book.moves.has(id) and never_move(steps, id)
   claim if succeeds and book.records.get(id) is some(record) {
     (old book).survivor(record.filing.home) == (old book).owner((old book).records[id])
   }
@@ -175,14 +216,30 @@ pub fn no_stranger_gets_a_record(edit book: Book, steps: [Step], id: RecordId) {
 
   for step in steps {
     invariant book.has_issued(id)
-    invariant if book.records.get(id) is some(record) { record.filing.narrows(filing) }
+    invariant if book.records.get(id) is some(record) {
+      record.filing.narrows(filing) and not book.moves.has(id)
+    }
 
     take_step(edit book, step)
   }
 }
 
-// After a merge, any further edits and merges, and then its split, each record from before the
-// merge is with the company that had it then, or with whatever that has been merged into since.
+// A record that has been through no merge stays with an entry of the company that it's moved to.
+pub fn a_move_lasts(edit book: Book, id: RecordId, company: CompanyId, steps: [Step]) {
+  require book.records.get(id) is some(record)
+    and book.forwarding.merged_into(book.owner(record)).is_empty()
+  require not book.moves.has(id) and never_move(steps, id)
+  claim if succeeds and book.records.get(id) is some(record) {
+    (old book).survivor(record.filing.home) == (old book).survivor(company)
+  }
+
+  book.move_record(id, company)
+  no_stranger_gets_a_record(edit book, steps, id)
+}
+
+// After a merge, any further edits, moves and merges, and then its split, each record of its two
+// companies is with the one that had it then, or with whatever that has been merged into since. So
+// is any other company's record, unless it has been moved.
 pub fn a_split_undoes_its_merge(
   edit book: Book,
   kept: CompanyId,
@@ -195,8 +252,11 @@ pub fn a_split_undoes_its_merge(
 ) {
   require book.records.has(id) and every step in steps { step is not :split(_, _) }
   spec first_owner = (old book).owner((old book).records[id])
+  spec is_original = first_owner == kept or first_owner == absorbed
   claim if succeeds { book.stands(absorbed) }
-  claim if succeeds and book.records.get(id) is some(record) {
+  claim if succeeds
+      and (is_original or never_move(steps, id))
+      and book.records.get(id) is some(record) {
     book.owner(record) == book.survivor(first_owner)
       and (book.owner(record) == absorbed) == (first_owner == absorbed)
   }
@@ -206,22 +266,67 @@ pub fn a_split_undoes_its_merge(
   // No record can be newer than a merge that hasn't been made yet.
   prove book.forwarding.is_merged(absorbed) or not filing.is_newer_than_merge(absorbed)
   proof is_within_its_survivor(book.forwarding, filing.home, absorbed)
+  spec at = book.merges().size
   book.merge(kept, absorbed, taken, now)
+  proof is_within_its_survivor(book.forwarding, filing.home, kept)
   for step in steps {
     invariant book.has_issued(id) and book.forwarding.is_merged(absorbed)
-    invariant if book.records.get(id) is some(record) { record.filing == filing }
+    invariant if (is_original or never_move(steps, id)) and book.records.get(id) is some(record) {
+      book.filing_for(id, record, absorbed) == filing
+    }
+
+    invariant at < book.merges().size
+      and book.merges()[at].absorbed == absorbed
+      and book.merges()[at].kept == kept
+    invariant if is_original {
+      book.survivor(filing.home) == book.survivor(kept)
+        and book.is_original_at(filing, book.merges(), at)
+    }
+
     invariant book.survivor(filing.home) == book.survivor(first_owner)
     invariant book.forwarding.is_within(filing.home, absorbed) == (first_owner == absorbed)
     invariant book.forwarding.is_within(first_owner, absorbed) == (first_owner == absorbed)
 
+    spec earlier = book
     take_step(edit book, step)
+    proof if is_original { stays_an_original(earlier, book, filing, at) }
   }
 
   book.split(absorbed, answers)
 
-  // The record's filing never changed, so it's enough to see where its home forwards to.
-  prove if book.records.get(id) is some(record) { record.filing == filing }
+  // The record has its old filing, so it's enough to see where its home forwards to.
+  prove if (is_original or never_move(steps, id)) and book.records.get(id) is some(record) {
+    record.filing == filing
+  }
+
   prove book.survivor(filing.home) == book.survivor(first_owner)
+}
+
+// No later merge can bring a record to a company that has it already.
+proof fn stays_an_original(before: Book, after: Book, filing: Filing, at: Size) {
+  require at < before.merges().size and before.is_original_at(filing, before.merges(), at)
+  require after.merges() == before.merges()
+    or (after.merges().last() is some(it)
+      and after.merges() == before.merges() + [it]
+      and it.kept != it.absorbed
+      and before.stands(it.kept)
+      and before.stands(it.absorbed))
+  require every id: CompanyId {
+    if before.forwarding.is_within(filing.home, id) { after.forwarding.is_within(filing.home, id) }
+  }
+
+  require every it in after.merges() {
+    if after.forwarding.is_within(filing.home, it.absorbed) {
+      before.forwarding.is_within(filing.home, it.absorbed)
+    }
+  }
+
+  claim after.is_original_at(filing, after.merges(), at)
+
+  if after.merges().last() is some(it) {
+    is_within_its_survivor(before.forwarding, filing.home, it.kept)
+    is_within_its_survivor(before.forwarding, filing.home, it.absorbed)
+  }
 }
 
 // Whichever merge is picked from the list, answering the dialog's questions is enough to split it.
@@ -314,7 +419,8 @@ pub fn an_edit_goes_where_it_is_told(
 }
 
 // Once a row has been imported, a row that reads the same adds nothing to the book, wherever it is
-// in a later sheet, and whatever has been edited, deleted, merged, split or imported in between.
+// in a later sheet, and whatever has been edited, deleted, moved, merged, split or imported in
+// between.
 pub fn no_row_is_imported_twice(
   edit book: Book,
   first: [Reading],

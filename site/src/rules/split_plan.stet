@@ -55,6 +55,20 @@ pub fn questions_for(book: Book, leaving: CompanyId) -> List<Question> {
 pub data Return { key id: RecordId, content: Content, owner: CompanyId, side: Side }
 
 pub fn returns_for(book: Book, leaving: CompanyId) -> List<Return> {
+  // No split takes a record from another company without saying so.
+  claim every id, record in book.records {
+    if book.filing_for(id, record, leaving) != record.filing {
+      any it in result { it.id == id }
+    }
+  }
+
+  claim every it in result {
+    book.records.get(it.id) is some(record)
+      and (it.content, it.owner) == (record.content, book.owner(record))
+      and moved_from(book.moves_of(it.id), leaving) is some(from)
+      and (it.side == :leaves) == book.forwarding.is_within(from.home, leaving)
+  }
+
   book.moves.filter_map((id, made) => {
     from = try moved_from(made, leaving)
     record = book.records[id]

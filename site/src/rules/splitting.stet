@@ -35,6 +35,8 @@ pub fn Book.split(edit self, leaving: CompanyId, answers: Answers) {
     }
   }
 
+  claim every id, _ in @moves { before.moves.has(id) }
+
   // No edit is lost, and one that's newer goes where it's told too.
   claim if succeeds {
     every change in before.changes {
@@ -76,6 +78,18 @@ pub fn Book.split(edit self, leaving: CompanyId, answers: Answers) {
       before.filing_for(id, before.records[id], leaving),
       leaving,
       answers.get(id),
+      before.forwarding,
+      @forwarding,
+    )
+  }
+
+  prove every id, made in @moves {
+    every move in made { move.fits(@forwarding) }
+  } by {
+    moves_fit_after_split(
+      before.moves[id],
+      leaving,
+      before.answer_about(id, leaving, answers),
       before.forwarding,
       @forwarding,
     )
@@ -192,15 +206,24 @@ fn Book.refile(self, id: RecordId, record: Record, leaving: CompanyId, answer: S
 }
 
 fn Book.refile_moves(self, leaving: CompanyId, answers: Answers) -> Map<RecordId, List<Move>> {
+  claim every id, made in result {
+    @moves.has(id)
+      and made
+        == moves_after_split(@moves[id], leaving, @answer_about(id, leaving, answers), @forwarding)
+  }
+
   var refiled = Map<RecordId, List<Move>>()
   for id, made in @moves {
-    // An answer also holds for where the record was from, so that a later split doesn't undo it.
-    answer = if @is_newer(id, @records[id], leaving) { answers.get(id) } else { none }
-    standing = moves_after_split(made, leaving, answer, @forwarding)
+    standing = moves_after_split(made, leaving, @answer_about(id, leaving, answers), @forwarding)
     if not standing.is_empty() { refiled[id] = standing }
   }
 
   refiled
+}
+
+// An answer also holds for where the record was moved from, so that a later split doesn't undo it.
+fn Book.answer_about(self, id: RecordId, leaving: CompanyId, answers: Answers) -> Side? {
+  if @is_newer(id, try @records.get(id), leaving) { answers.get(id) } else { none }
 }
 
 // Drops the merge itself, which gives each side its own values back. A later merge may have picked

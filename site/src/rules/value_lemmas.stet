@@ -115,6 +115,15 @@ proof fn a_correction_repeats_no_id(changes: [Change], filing: Filing, field: Fi
   a_correction_repeats_no_id(earlier, filing, field, id)
 }
 
+proof fn a_correction_drops_no_merge(changes: [Change], filing: Filing, field: Field) {
+  claim merges_in(uncorrected(changes, filing, field)) == merges_in(changes)
+
+  latest = changes.last() else return
+  earlier = changes[..changes.size - 1]
+  prove changes == earlier + [latest]
+  a_correction_drops_no_merge(earlier, filing, field)
+}
+
 // The merge is gone, the other merges are still there, and each edit is there as it's refiled.
 spec fn Book.keeps_the_rest(
   self,

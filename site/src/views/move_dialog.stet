@@ -26,7 +26,8 @@ pub view MoveDialog(id: RecordId, content: Content) {
       </div>
       if store.book.is_an_original(id) {
         <p class="muted">
-          "This {content.noun()} has been through a merge. If you ever split that merge, it will go back to its original company."
+          "This {content.noun()} has been through a merge. "
+          "If you ever split that merge, it will go back to its original company."
         </p>
       }
     } else {

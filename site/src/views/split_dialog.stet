@@ -3,7 +3,9 @@ import avatar { Avatar }
 import ../rules/book { Answers }
 import ../rules/details { CompanyId, Details, Field }
 import ../rules/filing { Side }
-import ../rules/split_plan { Preview, Question, Return, Subject, carry_out, preview, questions_for, returns_for }
+import ../rules/split_plan {
+  Preview, Question, Return, Subject, carry_out, preview, questions_for, returns_for,
+}
 import ../store
 import ./dialogs { FormDialog }
 import ./parts { When, dotted, money }
@@ -113,14 +115,8 @@ view Returns(returns: [Return], labels: [Details]) {
   <ul class="list returns">
     for it in returns {
       (title, kind) = describe(:record(it.content))
-      <li>
-        <div>
-          {title}
-          <small>
-            "{kind} · Now at {store.book.name(it.owner)}, and goes back to {labels[Int(it.side)].name}"
-          </small>
-        </div>
-      </li>
+      (from, to) = (store.book.name(it.owner), labels[Int(it.side)].name)
+      <li><div>{title}<small>"{kind} · Now at {from}, and goes back to {to}"</small></div></li>
     }
   </ul>
 }
