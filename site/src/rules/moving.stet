@@ -102,6 +102,8 @@ pub fn Book.moves_of(self, id: RecordId) -> List<Move> { @moves.get(id) else [] 
 // The filing that the split of `leaving` goes by. For an original of that merge, it's the one from
 // before any moves.
 pub fn Book.filing_for(self, id: RecordId, record: Record, leaving: CompanyId) -> Filing {
+  claim if @records.get(id) == record { @entered.has(result.home) and result.fits(@forwarding) }
+
   moved_from(@moves_of(id), leaving) else record.filing
 }
 

@@ -3,7 +3,7 @@
 import ../matching/matches { Match }
 import ../matching/suggestions { Suggestion, suggest }
 import ./book { Answers, Book, gets_edit, keeps_origins, keeps_own_values, source_is_an_entry }
-import ./changes { Merge, own_source, source_after }
+import ./changes { Edit, Merge, own_source, source_after }
 import ./details { CompanyId, Details, Field }
 import ./filing { Filing, Side, is_shared_within_its_company }
 import ./forwarding { is_within_its_survivor, is_within_the_keeper }
@@ -325,7 +325,6 @@ proof fn stays_an_original(before: Book, after: Book, filing: Filing, at: Size) 
 
   if after.merges().last() is some(it) {
     is_within_its_survivor(before.forwarding, filing.home, it.kept)
-    is_within_its_survivor(before.forwarding, filing.home, it.absorbed)
   }
 }
 
@@ -414,7 +413,16 @@ pub fn an_edit_goes_where_it_is_told(
   staying = book.survivor(leaving)
   book.edit_field(staying, field, value, now)
   :edited(made) = copy book.changes[book.changes.size - 1] else return none
+  spec before = book
   book.split(leaving, answers)
+
+  // The edit is still the latest change, so it decides the value on its side.
+  prove book.changes.last() is some(:edited(it))
+    and it == Edit {
+      ..made,
+      filing: made.filing.after_split(leaving, answers.get(made.id), before.forwarding),
+    }
+
   book.value(if answers.get(made.id) == :leaves { leaving } else { staying }, field)
 }
 
