@@ -29,7 +29,7 @@ Move asks which company gets a contact, deal or note, and then asks you to confi
 
 - The record keeps its link, its date and all that's in it. If the company has one just like it, it then has both.
 - If another tab has deleted the record or the chosen company, or has put the record there already, nothing moves, and the page says why. If it has merged that company, the survivor gets the record.
-- **A record that's moved into a merged company is newer than its merges,** whatever its date, so a split asks who gets it.
+- **A record that's moved into a merged company is newer than its merges,** whatever its date, so a split asks who gets it, unless it's an original that has come back.
 - **A record that's moved before a merge** is an original of the company that it was moved to.
 - **An original that's moved after a merge goes back if that merge is split,** from wherever it is, as if it had never been moved. The split's dialog lists it, and doesn't ask about it. An original is a record that either of the two companies had when they were merged. Any other record that's been moved away stays where it is.
 

@@ -94,6 +94,11 @@ pub fn Book.brings(self, merge: Merge, entry: CompanyId, company: CompanyId) -> 
 
 // Whether a split could take back a move of this record that's made now.
 pub fn Book.is_an_original(self, id: RecordId) -> Bool {
+  // In a company with no merges, only an earlier move can make it one.
+  claim if @records.get(id) is some(record) and @forwarding.merged_into(@owner(record)).is_empty() {
+    result == @moves.has(id)
+  }
+
   @moves.has(id) or (@records.get(id) is some(record) and not @merges_of(record.filing).is_empty())
 }
 
