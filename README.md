@@ -71,46 +71,49 @@ A sheet of 3,000 rows, each with a contact and a deal, takes under a second to p
 
 A merge moves and overwrites nothing. The absorbed company stays in the book and forwards to the survivor, and each record remembers the company that it was added or moved to. A move out of a merged company also remembers where it was from, for a split. The rules are in site/src/rules, where promises.stet states them over any run of changes.
 
+Below, an *entry* is a company as it was added, so a merged company has several. A *record* is a contact, deal or note, and a *pick* is a value that a merge took from the absorbed company. A record or an edit is *newer* than a merge if the merged company got it afterward.
+
 These are **proved** of the book:
 
 - **Merging never loses a contact, deal or note.** The survivor has every record of both, unaltered, and the values that were picked. Every record belongs to a company that's listed, is in the rows that the lists are drawn from, and only leaves the book when it's deleted.
 - **A link to either old company opens the survivor,** through any number of merges.
-- **A pair marked as different is never suggested again,** whatever is edited, merged or split afterward. “They’re different” covers every entry that's merged into either, and no other. Any other match that the matcher finds between two separate companies is suggested.
-- **Any merge can be split.** Every hidden company has its merge on the list, and a split is accepted exactly when each newer record and edit has an answer. Those are just what the dialog is given to ask.
+- **A pair marked as different is never suggested again,** whatever is edited, merged or split afterward. “They’re different” covers every entry that's merged into either, and no other. A mark also covers whatever those entries are merged into later. Every match that's found between two separate companies is suggested, unless a mark covers them.
+- **Any merge can be split.** Every merge is on the list, and its split goes through exactly when you've said who gets each newer record and edit. The dialog's questions are about those, and nothing else.
 - **Splitting returns every original record to its original company.** After a merge, any further edits, moves and merges, and its split, each record that the two companies had is back with its own, or with whatever that has since been merged into. Any other record from before the merge is still with its company, unless it's been moved.
-- **A split gives each of the merge's two companies its own field values back,** after any further edits and merges. That leaves out a field that the company took in a later merge, or whose newer edit its side is given.
+- **A split gives each of the merge's two companies its own field values back,** after any further edits and merges. That doesn't cover a field for which the company made a pick in a later merge, or one whose newer edit you give to it.
 - **A split never turns another merge's pick into a blank.** A pick that would turn blank is dropped, and every other pick stays.
-- A split loses no record or edit, and files each newer one where it's told. If it's asked to, it marks the company that leaves against the one that it was merged into and the one that stays. It marks no other pair.
+- A split loses no record or edit, and gives each newer one to the side that you chose. With its box ticked, it marks the company that leaves as different from the one that it was merged into and the one that stays. It marks no other pair.
 - **A move loses nothing and copies nothing.** The record is with the chosen company and no other, and keeps its date and all that's in it. No other record changes, and no company does. A move is only refused if the record or the company has gone, or the record is there already.
 - **A moved record keeps its id,** which is all that its link holds, and is in the rows that the lists are drawn from under that id.
-- A record that's moved from a company with no merges, and has no earlier move to take back, stays with an entry of the company that it was moved to, until it's moved again. Each record that a split does bring back is among those that its dialog is given to list.
-- **No row is imported twice.** Once a row has been imported, a row with the same fingerprint adds nothing, in that sheet or a later one, whatever is edited, deleted, moved, merged or split in between. A row that's left out isn't remembered.
+- If you move a record that has never been in a merged company, no split takes that move back. The record stays with the company that you chose, or with a part of it if that's split, until it's moved again.
+- Every moved record that a split brings back is on the list for its dialog.
+- **No row is imported twice.** A row that the book remembers adds nothing, in that sheet or a later one, whatever is edited, deleted, moved, merged or split in between. Every row of an import is remembered, unless it's left out. Recognizing two rows as the same is only tested.
 - **An import changes and deletes nothing:** no company, record, edit, merge or mark.
-- **An import adds as many companies, contacts, deals and notes as its preview counted.** Each row that's been read from the sheet is added, already in the book or left out, and one with a fault is left out.
-- Saving an edit of a company, contact, deal or note erases no change that the form hadn't seen.
-- No change that's saved takes back an id, not even Undo, Restore or Start over. So an old link never opens a company that's added later.
-- Every method of Book, including one that's added later, keeps the marks, and changes nothing if it refuses. Only those that are named in book.stet may add a mark, remember a row, or delete, rewrite or move a record.
+- **An import that goes through adds as many companies, contacts, deals and notes as its preview counted.** That's checked on every import, which is refused if it would differ from the preview. Each row that's been read from the sheet is added, already in the book or left out, and one with a fault is left out.
+- Saving a form erases no change that was made to its company or record while it was open.
+- The counter that numbers links never goes back, even on Undo, Restore or Start over. So an old link never opens a company that you add later in this browser. It can open one that a restored backup brings from another browser.
+- None of the book's own operations takes back a mark, and one that's refused changes nothing. Only those that are named in book.stet may add a mark, remember a row, or delete, rewrite or move a record. That holds for any that's added later, too.
 
-One rule is proved of the page itself, on Stet's experimental model of pages: no handler deletes a single record until a confirmation has been accepted.
+One rule is proved of the page itself, on Stet's experimental model of pages: deleting a record waits until you've confirmed.
 
 **Where the proofs stop:**
 
-- The two rules about what a split gives back allow no other split between the merge and its own. With others in between, two things are still proved of a record that isn't moved: one that was added to a company with no merges comes back to it, and any one stays with an entry of the company that had it.
-- That a newer edit is the value that shows, on the side that gets it, is only proved if it was the last change before the split.
-- Nothing is proved of what a view draws, or of the companies and answers that it passes to the rules.
-- Undo, Restore and Start over replace the whole book, and only the rule about ids covers that.
+- That a split gives back the original records and values is only proved if no other merge was split in between. With other splits, less is proved, and only of a record that has never been moved. It stays with some entry of the company that had it, and if it was added to a company with no merges, it comes back to that one.
+- It's only proved that a newer edit's value shows on the side that gets it if that edit was the last change before the split.
+- Nothing is proved of what the page draws, of the choices that it passes to the rules, or of saving the book and opening it again.
+- Undo, Restore and Start over replace the whole book, and only the rule about the counter covers them.
 
-This is **checked at run time:** a backup or a saved book is refused when it's read if it breaks a claim on Book or Forwarding, as when a company is hidden with no merge to split, a record has no company, a move would be taken back to a stranger, or two edits share an id. And an import is refused if it wouldn't do with each row just what the preview worked out, as when another tab has changed the book a moment before.
+This is **checked at run time:** a backup or a saved book is refused when it's read if it breaks one of the book's claims, as when a company is hidden with no merge to split, a record has no company, a move would be taken back to a stranger, or two edits share an id.
 
 These are **only tested:**
 
 - Which pairs match, their reasons and their order, how phones and placeholders are read, and that a value that lost in a merge is still compared.
 - Just where records and values end up when several merges are split in any order, which value shows in place of a dropped pick, and the values in a split's preview. Random runs of notes, moves, edits, marks, merges and splits are compared with a plain model.
 - That a record that's moved out of a merged company stays moved unless it's an original of the merge that's split. The same random runs cover that.
-- How a sheet is read: its rows, headings, amounts, stages, dates and faults, and that two rows have one fingerprint just when they read the same.
+- How a sheet is read: its rows, headings, amounts, stages, dates and faults, and whether two rows are the same.
 - Which company a row goes to, which of its records are already there, what's in those that are added, and that an import goes through if the book hasn't changed. Random sheets, between edits, deletions, moves, merges and splits, are compared with a plain model.
 - That a backup reads back as it was written, and that one from the first version is still restored.
-- Everything else that the page draws and does: its lists and totals, the dialogs, which companies a move offers, the order of notes, links, saving, two tabs at once, Undo and an import's preview. The largest book in a page test has 1,000 companies and 6,000 records. Matching slows with the square of the names that start or end alike, and an import of 5,000 in four trades takes about 4 seconds.
+- Everything else that the page draws and does: its lists and totals, the dialogs, which companies a move offers, the order of notes, links, saving, two tabs at once, Undo and an import's preview. The largest book in a page test has 1,000 companies and 6,000 records. Matching slows with the square of the names that start or end alike, and an import of 5,000 in four trades takes about 4 seconds. It's far worse if thousands of companies share a street, which can stop the book from opening (see REVIEWS.md).
 
 ## Where the brief was silent
 
