@@ -41,3 +41,36 @@ Each of these looks deliberate, or the page says something about it, but it coul
 - **A mark can hide a pair that nobody compared.** Mark Acme and Birch as different, and merge Birch into Acme Inc. Acme and Acme Inc are no longer suggested, and the page says "Acme isn’t Acme Inc", until Birch is split off.
 - **Sharing by backup can send a link to the wrong company.** Two people start from one backup, and each adds a company. When the first restores the second's backup, her link to her own company opens his, with no warning.
 - **A tab that ran out of room can stay unable to save.** Import a sheet that doesn't fit, add a company in a second tab, and press Undo in the first. There's room again, but the first tab doesn't show that company, and its next change is "only in this tab". Its advice is to download a backup, but restoring that would erase the second tab's work.
+
+## 2027-01-08, of e115ead
+
+A second review of the same code, which looks where the first didn't. I drove the released site in Chromium. I tried killing the browser just after a save, recovering from a damaged book, losing the host, Back and another tab's changes under an open dialog, held keys, half-written notes through merges and splits, a split between two merges' equal values, imports into a merged company, the lists' search and sorting, paging in the preview, phone layouts, odd links, names in other scripts, and totals of $100 trillion. None of it lost a saved contact, deal or note, apart from the damage that I did by hand.
+
+I also timed books that have been worked in. With 5,000 companies, 1,000 merges, 1,000 marks and 3,000 edits, each step took under 3 seconds. The slowest thing was a split with 6,000 newer records, whose dialog took 9 seconds to open.
+
+### Bugs, worst first
+
+Both need a saved book that can't be read. I found no way to get one by using the page, so I cut the last 20 characters off the key `stet-account/:unsent/book` in localStorage, and reloaded.
+
+**1. Once a large saved book is damaged, nothing can be saved again, not even its backup.**
+
+- Input: import 6,000 rows under `Company,Contact,Deal,Amount`, each with a company of its own, which saves 3.1 MB. Download a backup, damage the saved book, and restore the backup, as the page's notice advises.
+- Right: the backup is restored and outlasts a reload. It fitted before, and README.md allows about 5 MB.
+- Seen: "This change is only in this tab", and a reload brings back the sample and the same advice. Starting over with an empty book can't be saved either, nor can one company added to it. The unreadable book can be downloaded but not discarded, so the page offers no way out.
+
+**2. After a saved book is damaged, an old link opens a new company.**
+
+- Input: on a first visit, start an empty book, import Acme, and keep its link, /companies/52. Damage the saved book, and add the company Zenith to the sample that takes its place. Open the link.
+- Right: "This company isn’t in the book". README.md says that "an old link never opens a company that you add later in this browser".
+- Seen: it opens Zenith, with no warning.
+
+### For the owner to decide
+
+Each of these looks deliberate, or follows from a rule in README.md, but it could hurt a user.
+
+- **A split can blank a value that a remaining duplicate has.** Acme has no phone, and Birch and Cedar both have 555-0101. Merge Birch into Acme, and then Cedar, whose dialog shows the phone as "in both", with nothing to pick. Split Birch off. Acme, with Cedar still in it, has no phone, though nobody chose to drop Cedar's.
+- **A row that's imported during a mistaken merge can lose its deal.** Acme has the deal Renewal for $500, and Birch is merged into it. Import `Company,Contact,Deal,Amount` and `Birch,Bo,Renewal,500`. Only Bo is added, and the split only asks about him. Birch ends up with no deal, and importing the row again says that it's already in the book.
+- **A split only asks about the last edit of a field.** Merge Birch into Acme, change the phone to 333, and later to 444. The split asks about 444 alone, so if 333 was Birch's new number and 444 is Acme's, Birch goes back to its old one. README.md says that you're asked about each newer edit.
+- **Two states count as one address.** `100 Main St` in `Springfield, IL` and in `Springfield, MA` are suggested as "Same address", and said to differ only in abbreviations and parts that were left off.
+- **Some equal phones and addresses aren't suggested.** With unlike names, there's no suggestion for `5 Oak Ave, Suite 4-B` and `5 Oak Ave, Suite 4B`, for `1-800-FLOWERS` twice, or for `東京都港区芝公園4丁目` twice. Nor is there for `503-555-0142` and a cell that has it on one line and another number on the next.
+- **A half-written note vanishes if another tab deletes its company.** The text is no longer shown, and a reload doesn't ask first.
