@@ -1,6 +1,7 @@
 import json
 import test_tabs { BrowserTab, css, open_tab }
 import ../rules/book { Book }
+import ./import_dialog { import_csv }
 
 with test_tabs
 
@@ -129,4 +130,48 @@ test "a placeholder matches nothing, and is still shown as it was typed" {
     tab.click(name)
     expect tab.texts(css("h2")) == [name] and tab.texts(css(".facts dd")).has(typed)
   }
+}
+
+test "a value that 5,000 imported companies share is passed over, and the book opens again" {
+  set_time_limit(120s)
+  (heading, row, passed_over) = each(
+    ("Street", "Customer #,Not provided", "Street: Not provided"),
+    ("Phone", "Customer #,503-555-0100", "Phone: 503-555-0100"),
+    ("Website", "Customer #,gmail.com", "Website: gmail.com"),
+    ("Website", "Unknown,site#.example", "Name: Unknown"),
+  )
+  tab = open_with([Details { name: "Acme" }, Details { name: "Acme Inc" }])
+  rows = List.filled_by(5000, at => row.replace("#", "{at + 1}"))
+  import_csv(tab, "Company,{heading}\n{rows.join("\n")}")
+  tab.reload()
+  expect tab.texts(css(".pair .named a")) == ["Acme", "Acme Inc"]
+  expect tab.texts(css(".passed-over li")) == [passed_over]
+  tab.click(css("nav a", text: "Companies"))
+  expect tab.texts(css("h1")) == ["Companies 5002"]
+}
+
+test "a street is a reason for fifty companies but not for more, and a merged one counts once" {
+  set_time_limit(120s)
+  tab = open_with([])
+  rows = List.filled_by(50, at => "Customer {at + 1},1 Main St")
+  import_csv(tab, "Company,Street\n{rows.join("\n")}")
+  expect tab.texts(css("nav .count")) == ["1225"] and tab.count(css(".passed-over")) == 0
+  tab.press("n")
+  tab.type("Name", "Customer 51")
+  tab.type("Street", "1 Main St")
+  tab.click("Save")
+  expect tab.count(css("nav .count")) == 0
+  for id in [1, 2] {
+    tab.visit("/companies/{id}")
+    tab.click("Edit")
+    tab.type("Phone", "503-555-0142")
+    tab.click("Save")
+  }
+
+  tab.visit("/duplicates")
+  expect tab.texts(css(".pair .named a")) == ["Customer 1", "Customer 2"]
+  expect tab.texts(css(".reasons mark")) == ["Same phone"]
+  expect tab.texts(css(".passed-over li")) == ["Street: 1 Main St"]
+  for button in ["Merge…", "Merge companies"] { tab.click(button) }
+  expect tab.texts(css("nav .count")) == ["1225"] and tab.count(css(".passed-over")) == 0
 }

@@ -19,6 +19,11 @@ fn choose(tab: BrowserTab, sheet: Str) {
   choose_file(tab, ".csv", sheet)
 }
 
+pub fn import_csv(tab: BrowserTab, sheet: Str) {
+  choose(tab, sheet)
+  tab.click("Import")
+}
+
 fn summary(tab: BrowserTab) -> List<Text> { tab.texts(css(".outcome > *")) }
 
 test "a sheet is previewed, imported in one step, and taken back by Undo" {
