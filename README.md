@@ -108,12 +108,13 @@ This is **checked at run time:** a backup or a saved book is refused when it's r
 These are **only tested:**
 
 - Which pairs match, their reasons and their order, how phones and placeholders are read, and that a value that lost in a merge is still compared.
+- Which values are passed over, and that an imported book opens again. Random books with about 50 holders of each value are compared with a plain count, and sheets of rows that are alike in each way have their pairs bounded.
 - Just where records and values end up when several merges are split in any order, which value shows in place of a dropped pick, and the values in a split's preview. Random runs of notes, moves, edits, marks, merges and splits are compared with a plain model.
 - That a record that's moved out of a merged company stays moved unless it's an original of the merge that's split. The same random runs cover that.
 - How a sheet is read: its rows, headings, amounts, stages, dates and faults, and whether two rows are the same.
 - Which company a row goes to, which of its records are already there, what's in those that are added, and that an import goes through if the book hasn't changed. Random sheets, between edits, deletions, moves, merges and splits, are compared with a plain model.
 - That a backup reads back as it was written, and that one from the first version is still restored.
-- Everything else that the page draws and does: its lists and totals, the dialogs, which companies a move offers, the order of notes, links, saving, two tabs at once, Undo and an import's preview. The largest book in a page test has 1,000 companies and 6,000 records. Matching slows with the square of the names that start or end alike, and an import of 5,000 in four trades takes about 4 seconds. It's far worse if thousands of companies share a street, which can stop the book from opening (see REVIEWS.md).
+- Everything else that the page draws and does: its lists and totals, the dialogs, which companies a move offers, the order of notes, links, saving, two tabs at once, Undo and an import's preview. The largest books in page tests have 5,002 companies, or 1,000 with 6,000 records.
 
 ## Where the brief was silent
 
@@ -135,6 +136,13 @@ These are **only tested:**
 
 - **Several phones in one field.** A slash, comma, semicolon or the word "or" ends a number once that number has seven digits or more, not counting its extension, a "(0)" or the zeros that it begins with. So "415/555-0202" is one number. Nothing else separates two numbers, and a short ending, as in "555-0202/03", isn't a second one. Each is compared by itself, and "Same phone" counts once for a pair.
 - **Placeholders.** A street or website counts as blank if the whole of it, ignoring case, spaces and punctuation, is one of these: na, none, unknown, not known, not available, no address, tbd. It's still kept and shown as typed. No other wording is known as a placeholder, and nor are these in a name or a city.
+
+**A name, phone, street or website that more than 50 listed companies share is no reason for a pair,** or for the warning in a new company's form. Their other reasons still count, and Duplicates lists the values that it has passed over. A merged company counts once, and has the values that lost in its merges too, since those are still compared. Companies share:
+
+- **A name,** if theirs would be “Same name” or “Same words”. And if more than 50 companies have other names that are a typo or two from it, or are its beginning, it isn't matched in those two ways, though the same name still counts.
+- **A phone,** if theirs would be “Same phone”. So formatting makes no difference, and two area codes do. Each number in a field is counted by itself. If more than five are left, they're also counted together, and passed over if more than 50 companies have a number that ends in the same seven digits as any of them.
+- **A street,** if it's the same apart from case, punctuation and abbreviations, in whatever city or suite. Two companies that give the same suite are still “Same address”, unless more than 50 share that too.
+- **A website,** if theirs would be “Same website”. Another path is another website.
 
 ## Stet's parts
 

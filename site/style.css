@@ -148,6 +148,7 @@ mark { padding: .05em .3em; margin-inline: -.3em; border-radius: .25em; backgrou
 .side-card dd { margin: 0 }
 .reasons { display: grid; gap: .35rem; padding: 0 .3em; list-style: none }
 .reasons mark { margin-inline-end: .3em; font-weight: 600 }
+.passed-over { overflow-wrap: anywhere }
 .notices { display: grid; gap: .5rem }
 .notices:not(:has(.notice)) { display: none }
 .notice { flex-wrap: wrap; padding: .6rem .9rem; border-radius: var(--radius); background: var(--tint) }

@@ -22,8 +22,9 @@ pub live deals = rows.deal_rows(@book)
 
 // These are separate steps so that a change that leaves the entries alone doesn't redo the rest.
 live entries = entries_to_compare(@book)
-pub live profiles = matches.profiles_of(@entries)
-live found = matches.find_matches(@profiles)
+live forwarding = @book.forwarding
+pub live survey = matches.Survey(@entries, @forwarding)
+live found = matches.find_matches(@survey)
 pub live suggestions = suggest(@book, @found)
 pub live suspects = Set.of(@suggestions.flat_map(pair => [pair.first, pair.second]))
 

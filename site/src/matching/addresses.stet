@@ -4,7 +4,12 @@ import ./words { begins_with, plain_words }
 
 pub type Nearness = same_address | same_building
 
-pub type Address { street: Text, unit: Text, town: List<Text> }
+pub type Address {
+  pub readonly street: Text,
+  pub readonly unit: Text,
+  town: List<Text>,
+  is_unit_alone: Bool = false,
+}
 
 table abbreviated(word: Str) -> Str {
   "avenue" or "av"                    => "ave"
@@ -80,12 +85,20 @@ fn is_ordinal(word: Str) -> Bool {
 pub fn Address.nearness(self, other: Address) -> Nearness? {
   is_same_town = begins_with(@town, other.town) or begins_with(other.town, @town)
   if @street != other.street or not is_same_town { return none }
+  if (@is_unit_alone or other.is_unit_alone) and @unit != other.unit { return none }
   is_same_unit = @unit == other.unit or @unit.is_empty() or other.unit.is_empty()
   if is_same_unit { :same_address } else { :same_building }
 }
 
+// What's left to go on in a building that says nothing, since so many companies are in it.
+pub fn Address.unit_alone(self) -> Address? {
+  if @unit.is_empty() or @is_unit_alone { none } else { Address { ..self, is_unit_alone: true } }
+}
+
 // Addresses that are near have the same key.
-pub fn Address.key(self) -> Text { "street {@street}" }
+pub fn Address.key(self) -> Text {
+  if @is_unit_alone { "{@street} #{@unit}" } else { @street }
+}
 
 // The path is kept, since two pages on a social network aren't one company.
 pub fn plain_website(typed: Str) -> Text? {

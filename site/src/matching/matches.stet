@@ -1,8 +1,10 @@
 // Finds the entries that look like the same customer, and says why.
 import ../rules/details { CompanyId, Details, Field }
+import ../rules/forwarding { Forwarding }
 import ./addresses { Address, plain_website }
 import ./names { Name }
 import ./phones { Phone, read_phones }
+import ./sharing { Held, Sieve, held }
 
 pub table Reason  | field: Field | weight: Int | label: Str         | explanation: Str {
   same_name       | :name        | 60          | "Same name"        | "The names match, apart from punctuation, abbreviations and endings like Inc."
@@ -42,6 +44,8 @@ pub type Profile {
   id: CompanyId,
   entry: Details,
   name: Name,
+  // So many other names resemble this one that only the same name or the same words count.
+  is_vague: Bool = false,
   phones: List<Phone>,
   address: Address?,
   website: Text?,
@@ -58,20 +62,113 @@ fn Profile.new(id: CompanyId, entry: Details) -> Profile {
   }
 }
 
-pub fn profiles_of(entries: [(CompanyId, Details)]) -> List<Profile> {
-  entries.map(((id, entry)) => Profile(id, entry))
+pub table Kind | label: Str {
+  name         | "Name"
+  resemblance  | "Names like"
+  phone        | "Phone"
+  street       | "Street"
+  website      | "Website"
 }
 
-fn Profile.keys(self) -> List<Text> {
-  var keys = @name.keys()
-  for phone in @phones {
-    // An entry that had one key twice would be compared with itself.
-    if not keys.has(phone.key()) { keys.push(phone.key()) }
+// The entries, without the values that too many companies share.
+pub type Survey {
+  pub readonly profiles: List<Profile>,
+  // Each of those values, as it was first typed.
+  pub readonly passed_over: Map<(Kind, Text), Text> = Map(),
+  sieve: Sieve,
+}
+
+pub fn Survey.new(entries: [(CompanyId, Details)], forwarding: Forwarding) -> Survey {
+  var survey = Survey {
+    profiles: entries.map(((id, entry)) => Profile(id, entry)),
+    sieve: Sieve(entries.map(it => forwarding.survivor(it.0))),
   }
 
-  if @address is some(address) { keys.push(address.key()) }
-  if @website is some(website) { keys.push("website {website}") }
-  keys
+  survey.sift_names()
+  survey.sift_phones()
+
+  // The second round is for the suites of any building that the first passes over.
+  for _ in 0..2 { survey.sift_streets() }
+  survey.sift_websites()
+  survey
+}
+
+fn Survey.sift_names(edit self) {
+  names = gather(@profiles, (at, it) => [held(at, it.name, it.name.keys())])
+  for it in @sieve.sift(names, (_, _) => true) {
+    @pass_over(:name, it.keys[0], copy @profiles[it.entry].entry.name)
+    @profiles[it.entry].name = Name("")
+  }
+
+  others = gather(@profiles, (at, it) => {
+    [Held { entry: at, value: it.name, keys: it.name.loose_keys(), sought: it.name.sought_keys() }]
+  })
+
+  for it in @sieve.sift(others, (name, other) => name.resembles(other)) {
+    @pass_over(:resemblance, it.value.keys()[0], copy @profiles[it.entry].entry.name)
+    @profiles[it.entry].is_vague = true
+  }
+}
+
+const most_separate_phones = 5
+
+fn Survey.sift_phones(edit self) {
+  phones = gather(@profiles, (at, it) => it.phones.map(phone => held(at, phone, [phone.key()])))
+  for it in @sieve.sift(phones, (phone, other) => phone.matches(other)) {
+    @pass_over(:phone, it.value.digits, it.value.typed)
+    @profiles[it.entry].phones.retain(phone => phone != it.value)
+  }
+
+  // Each number can bring its own pairs, so a long list of them also counts as one value.
+  lists = gather(@profiles, (at, it) => {
+    keys = it.phones.map(phone => phone.key())
+    sought: List<Text> = if keys.size > most_separate_phones { keys } else { [] }
+    [Held { entry: at, value: it.entry.phone, keys, sought }]
+  })
+
+  for it in @sieve.sift(lists, (_, _) => true) {
+    @pass_over(:phone, it.value, it.value)
+    @profiles[it.entry].phones = []
+  }
+}
+
+fn Survey.sift_streets(edit self) {
+  addresses = gather(@profiles, (at, it) => {
+    address = it.address else return []
+    [held(at, address, [address.key()])]
+  })
+
+  for it in @sieve.sift(addresses, (_, _) => true) {
+    typed = copy @profiles[it.entry].entry.street
+    left = it.value.unit_alone()
+    @pass_over(:street, it.keys[0], if left is none { typed } else { it.value.street })
+    @profiles[it.entry].address = left
+  }
+}
+
+fn Survey.sift_websites(edit self) {
+  sites = gather(@profiles, (at, it) => {
+    site = it.website else return []
+    [held(at, site, [site])]
+  })
+
+  for it in @sieve.sift(sites, (_, _) => true) {
+    @pass_over(:website, it.value, copy @profiles[it.entry].entry.website)
+    @profiles[it.entry].website = none
+  }
+}
+
+fn gather<T: Owned>(
+  profiles: [Profile],
+  values_of: fn(Size, Profile) -> List<Held<T>>,
+) -> List<Held<T>> {
+  var values = List<Held<T>>()
+  for at, profile in profiles { values.append(values_of(at, profile)) }
+  values
+}
+
+fn Survey.pass_over(edit self, kind: Kind, key: Text, typed: Text) {
+  _ = @passed_over.get_or_insert((kind, key), typed)
 }
 
 table name_reason(likeness: names.Likeness) -> Reason {
@@ -84,7 +181,11 @@ table name_reason(likeness: names.Likeness) -> Reason {
 
 fn compare(first: Profile, second: Profile) -> Match? {
   var reasons = List<Reason>()
-  if first.name.likeness(second.name) is some(likeness) { reasons.push(name_reason(likeness)) }
+  if first.name.likeness(second.name) is some(likeness)
+      and not (likeness is :misspelled | :shortened and (first.is_vague or second.is_vague)) {
+    reasons.push(name_reason(likeness))
+  }
+
   if first.phones.any(one => second.phones.any(other => one.matches(other))) {
     reasons.push(:same_phone)
   }
@@ -104,19 +205,14 @@ fn compare(first: Profile, second: Profile) -> Match? {
   }
 }
 
-// Returns the strongest first. To stay quick in a large book, it only compares entries that share a
-// key.
-pub fn find_matches(profiles: [Profile]) -> List<Match> {
-  var by_key = Map<Text, List<Int>>(), found = List<Match>()
-  for at, profile in profiles {
-    var candidates = Set<Int>()
-    for key in profile.keys() {
-      edit earlier = by_key.get_or_insert(key, [])
-      for other in earlier { candidates.add(other) }
-      earlier.push(at)
+// Returns the strongest first. To stay quick in a large book, it only compares entries that have
+// something in common.
+pub fn find_matches(survey: Survey) -> List<Match> {
+  var found = List<Match>()
+  for at, profile in survey.profiles {
+    for other in survey.sieve.candidates[at] {
+      found.push(compare(survey.profiles[other], profile) else continue)
     }
-
-    for other in candidates { found.push(compare(profiles[other], profile) else continue) }
   }
 
   found.sort_by(it => (-it.weight(), Int(it.first), Int(it.second)))

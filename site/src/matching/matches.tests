@@ -1,8 +1,10 @@
 import random
 
-fn matches_in(entries: [Details]) -> List<Match> {
-  find_matches(profiles_of(List.filled_by(entries.size, at => (CompanyId(at), entries[at]))))
+fn survey_of(entries: [Details]) -> Survey {
+  Survey(List.filled_by(entries.size, at => (CompanyId(at), entries[at])), Forwarding())
 }
+
+fn matches_in(entries: [Details]) -> List<Match> { find_matches(survey_of(entries)) }
 
 test "a match gives every reason, and the strongest comes first" {
   found = matches_in([
@@ -53,10 +55,10 @@ test "initials and a shared building are enough together" {
 }
 
 test "a new company's likeliest match comes first" {
-  profiles = profiles_of([
-    (CompanyId(1), Details { name: "Juniper" }),
-    (CompanyId(2), Details { name: "Juniper Dental" }),
-  ])
+  profiles = [
+    Profile(CompanyId(1), Details { name: "Juniper" }),
+    Profile(CompanyId(2), Details { name: "Juniper Dental" }),
+  ]
   expect matches_for(Details { name: "Juniper Dental" }, profiles).map(it => Int(it.first))
     == [2, 1]
 }
@@ -100,8 +102,25 @@ test "comparing by keys misses no pair of generated names" (spellings: List<Spel
   expect_every_pair(entries)
 }
 
+// A plain model of the matcher. Only names are shared widely enough here to be passed over.
 fn expect_every_pair(entries: [Details]) {
-  profiles = List.filled_by(entries.size, at => Profile(CompanyId(at), entries[at]))
+  var profiles = List.filled_by(entries.size, at => Profile(CompanyId(at), entries[at]))
+  typed = profiles.map(it => it.name)
+  for edit profile in profiles {
+    if typed.count(other => profile.name.likeness(other) is some(:same | :reordered)) > 50 {
+      profile.name = Name("")
+    }
+  }
+
+  left = profiles.map(it => it.name)
+  for edit profile in profiles {
+    profile.is_vague = 50 < left.count(other => match profile.name.likeness(other) {
+      some(:misspelled) => true
+      some(:shortened) => other.words.size < profile.name.words.size
+      else => false
+    })
+  }
+
   var expected = List<Match>()
   for at, second in profiles {
     expected += profiles[..at].filter_map(first => compare(first, second))

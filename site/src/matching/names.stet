@@ -1,10 +1,17 @@
 // Whether two company names could be the same name.
-import ./words { begins_with, is_within_slips, letters_of, plain_words }
+import ./words { begins_with, is_within_slips, letters_of, plain_words, spell }
 
 pub type Likeness = same | reordered | misspelled | shortened | initials
 
 // A name without the parts that people type differently from one day to the next.
-pub type Name { words: List<Text>, letters: List<Char>, initials: List<Char>, sorted: Text }
+pub type Name {
+  pub readonly words: List<Text>,
+  letters: List<Char>,
+  initials: List<Char>,
+  sorted: Text,
+  // Each letter sets one of these bits.
+  letter_bits: u32,
+}
 
 const legal_forms: List<Text> = [
   "ag", "bv", "co", "company", "corp", "corporation", "gmbh", "inc", "incorporated", "limited",
@@ -32,11 +39,16 @@ pub fn Name.new(typed: Str) -> Name {
   words.retain(word => word != "and")
   while words.size > 1 and legal_forms.has(words[words.size - 1]) { words.truncate(words.size - 1) }
 
+  letters = letters_of(words.join(""))
+  var letter_bits: u32 = 0
+  for letter in letters { letter_bits |= u32(1) << (Int(letter) % 32) }
+
   Name {
     words,
-    letters: letters_of(words.join("")),
+    letters,
     initials: words.map(word => letters_of(word)[0]),
     sorted: words.sorted().join(" "),
+    letter_bits,
   }
 }
 
@@ -50,13 +62,39 @@ pub fn Name.likeness(self, other: Name) -> Likeness? {
   none
 }
 
-// Two names that are alike share one of these, unless one is only the other's initials.
+// Two names share one of these just if they're the same, or have the same words.
 pub fn Name.keys(self) -> List<Text> {
-  if @words.is_empty() { return [] }
-  ["words {@sorted}", "start {spell(@start())}", "end {spell(@end())}"]
+  if @words.is_empty() { [] } else { ["letters {spell(@letters)}", "words {@sorted}"] }
 }
 
-fn spell(letters: [Char]) -> Text { letters.map(letter => "{letter}").join("") }
+// Whether `other` is another name, and is this one misspelled or cut short.
+pub fn Name.resembles(self, other: Name) -> Bool {
+  // A slip gains at most one letter and loses one, which quickly rules out most of a trade's names.
+  gained = (other.letter_bits & ~@letter_bits).count_ones()
+  if gained > most_slips { return false }
+  lost = (@letter_bits & ~other.letter_bits).count_ones()
+  ((lost <= most_slips and @is_misspelling_of(other)) or (gained == 0 and other.is_short_for(self)))
+    and @letters != other.letters
+    and @sorted != other.sorted
+    and not @is_short_for(other)
+}
+
+// If a name resembles another, one of its `sought_keys` is among the other's `loose_keys`.
+pub fn Name.loose_keys(self) -> List<Text> {
+  if @words.is_empty() { [] } else { @spelling_keys() + [@beginning_key(@words.size - 1)] }
+}
+
+pub fn Name.sought_keys(self) -> List<Text> {
+  if @words.is_empty() { return [] }
+  @spelling_keys() + List.filled_by(@words.size - 1, last => @beginning_key(last))
+}
+
+fn Name.spelling_keys(self) -> List<Text> {
+  digits = spell(@letters.filter(it => it.is_digit()))
+  ["start {spell(@start())} {digits}", "end {spell(@end())} {digits}"]
+}
+
+fn Name.beginning_key(self, last: Size) -> Text { "word {last} {spell(@start())} {@words[last]}" }
 
 const end_length = 3
 
@@ -72,11 +110,13 @@ fn Name.is_initials_of(self, other: Name) -> Bool {
   other.initials.size >= 2 and @letters == other.initials
 }
 
+const most_slips = 2
+
 // In a short name, one letter makes a different word.
 table slips_allowed(letter_count: Size) -> Int {
   0..=5  => 0
   6..=11 => 1
-  else   => 2
+  else   => most_slips
 }
 
 fn Name.is_misspelling_of(self, other: Name) -> Bool {

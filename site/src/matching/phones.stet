@@ -1,19 +1,22 @@
 // Whether two phone numbers would ring the same phone.
 import unicode
-import ./words { letters_of }
+import ./words { letters_of, spell }
 
-// A number's digits, without its extension or the zeros that are dialed before it.
-pub type Phone { digits: Text } where digits.size >= local_length
+// One number of a field. Its digits are without its extension or the zeros that are dialed before
+// it.
+pub type Phone { pub readonly digits: Text, pub readonly typed: Text }
+  where digits.size >= local_length
 
 const local_length = 7
 
 // Leaves out anything that's too short to be a number, or a filler such as 999-9999.
 pub fn read_phones(typed: Str) -> List<Phone> {
   chars = letters_of(typed.replace("(0)", ""))
-  var numbers = List<Text>(), digits = "", is_in_extension = false
+  var numbers = List<(Text, Text)>(), digits = "", start: Size = 0, is_in_extension = false
   for at, c in chars {
     if digits.size >= local_length and is_separator(chars, at) {
-      numbers.push(replace(edit digits, ""))
+      numbers.push((replace(edit digits, ""), spell(chars[start..at])))
+      start = at + if c is 'o' | 'O' { 2 } else { 1 }
       is_in_extension = false
     } else if c is 'a'..='z' | 'A'..='Z' | '#' | ',' | ';' {
       is_in_extension = not digits.is_empty()
@@ -22,8 +25,8 @@ pub fn read_phones(typed: Str) -> List<Phone> {
     }
   }
 
-  numbers.push(digits)
-  numbers.filter_map(number => Phone.from_digits(number))
+  numbers.push((digits, spell(chars[start..])))
+  numbers.filter_map(((number, text)) => Phone.from_digits(number, text))
 }
 
 // Whether there's a slash, a comma, a semicolon or the word "or" at this position.
@@ -33,9 +36,9 @@ fn is_separator(chars: [Char], at: Size) -> Bool {
     and not [at - 1, at + 2].any(beside => chars.get(beside) is some(c) and unicode.is_letter(c))
 }
 
-fn Phone.from_digits(digits: Str) -> Phone? {
+fn Phone.from_digits(digits: Str, typed: Str) -> Phone? {
   if digits.size < local_length or digits.bytes.all(digit => digit == digits[0]) { return none }
-  Phone { digits }
+  Phone { digits, typed: unicode.trim(typed) }
 }
 
 // Either may have been typed without its country code or its area code.
@@ -44,7 +47,7 @@ pub fn Phone.matches(self, other: Phone) -> Bool {
 }
 
 // Numbers that match have the same key.
-pub fn Phone.key(self) -> Text { "phone {@digits[@digits.size - local_length..]}" }
+pub fn Phone.key(self) -> Text { @digits[@digits.size - local_length..] }
 
 fn are_same(first: Str, second: Str) -> Bool {
   read_phones(first) is [one] and read_phones(second) is [other] and one.matches(other)

@@ -1,15 +1,15 @@
 import random
 import ../rules/book { Book }
-import ../rules/details { CompanyId, Details, Field }
+import ../rules/details { Details, Field }
 import ../rules/helpers { now }
 import ../rules/importing { import_rows, preview, read_rows }
 import ../rules/sheet { read_sheet }
 import ../rules/transfer { read_backup, write_backup }
-import ./matches { find_matches, profiles_of }
+import ./matches { Reason, Survey, find_matches }
 import ./suggestions { Suggestion, entries_to_compare, suggest }
 
 fn suggested(book: Book) -> List<Suggestion> {
-  suggest(book, find_matches(profiles_of(entries_to_compare(book))))
+  suggest(book, find_matches(Survey(entries_to_compare(book), book.forwarding)))
 }
 
 // Three values of each field, each of which is written in several ways.
@@ -123,4 +123,66 @@ test "a book opens again, whatever is in the cells of a sheet" (
   })
 
   _ = reopen(["Acme"] + lines)
+}
+
+fn book_of(count: Size, details_of: fn(Int) -> Details) -> Book {
+  var book = Book()
+  for at in 0..count { _ = book.add_company(details_of(at)) }
+  book
+}
+
+fn reasons_in(book: Book) -> List<List<Reason>> { suggested(book).map(it => it.evidence.reasons) }
+
+fn passed_over(book: Book) -> List<Text> {
+  Survey(entries_to_compare(book), book.forwarding).passed_over.values()
+}
+
+test "a company's other number still counts, and just the shared one is named" {
+  separator = each(" / ", "; ", " or ")
+  book = book_of(51, at => Details { phone: "555-{1000 + max(at, 1)}{separator}503-555-0100" })
+  expect reasons_in(book) == [[:same_phone]] and passed_over(book) == ["503-555-0100"]
+}
+
+test "a long list of numbers is passed over if more than fifty companies have one of them" {
+  (length, count) = (each(5, 6), each(50, 51))
+  numbers = List.filled_by(length, at => "555-010{at}")
+  book = book_of(count, at => Details {
+    phone: if at == 0 { numbers.join(", ") } else { numbers[at % length] },
+  })
+
+  is_passed_over = length == 6 and count == 51
+  expect suggested(book).count(it => it.involves(CompanyId(1)))
+    == if is_passed_over { 0 } else { count - 1 }
+  expect passed_over(book).join("|") == if is_passed_over { numbers.join(", ") } else { "" }
+}
+
+test "in a crowded building a suite still counts, unless it's crowded too" {
+  tower = book_of(51, at => Details { name: "No {at}", street: "1 Main St, Suite {max(at, 1)}" })
+  expect reasons_in(tower) == [[:same_address]] and passed_over(tower) == ["1 main st"]
+  mailbox = book_of(51, _ => Details { street: "1 Main St #4" })
+  expect reasons_in(mailbox).is_empty() and passed_over(mailbox) == ["1 main st", "1 Main St #4"]
+}
+
+test "a crowded building isn't a reason, and a street is shared from city to city" {
+  twins = book_of(51, at => Details { name: "No {max(at, 1)}", street: "1 Main St #{at}" })
+  expect reasons_in(twins) == [[:same_name]]
+  towns = book_of(51, at => Details { street: "Not provided", city: "Town {at % 5}" })
+  expect reasons_in(towns).is_empty() and passed_over(towns) == ["Not provided"]
+}
+
+test "among more than fifty names that are a typo apart, the same name still counts" {
+  stores = rows_like(["Northern Store @"], 52)
+  expect reasons_in(book_of(51, at => Details { name: stores[at] })).size == 51 * 50 / 2
+  book = book_of(53, at => Details { name: stores[at % 52] })
+  expect reasons_in(book) == [[:same_name]] and passed_over(book) == stores
+}
+
+test "a name that many others begin with is still suggested with each" {
+  book = book_of(61, at => Details { name: if at == 30 { "Acme" } else { "Acme {at}" } })
+  expect reasons_in(book).size == 60 and reasons_in(book).all(it => it == [:shortened_name])
+}
+
+test "a sheet of 20,000 rows that begin alike is opened in good time" {
+  set_time_limit(60s)
+  expect reopen(rows_like(["Customer %,555-0100,1 Main St #%,,gmail.com"], 20_000)).is_empty()
 }

@@ -6,7 +6,7 @@ import ../rules/split_plan { carry_out }
 import ./matches { Reason }
 
 fn suggested(book: Book) -> List<(CompanyId, CompanyId)> {
-  found = matches.find_matches(matches.profiles_of(entries_to_compare(book)))
+  found = matches.find_matches(matches.Survey(entries_to_compare(book), book.forwarding))
   suggest(book, found).map(it => (it.first, it.second))
 }
 
@@ -141,7 +141,7 @@ test "a mark that's made by hand still covers an entry that's split off later" {
 fn pairs_among(entries: [Details]) -> List<(Text, Text, List<Reason>)> {
   var book = Book()
   for entry in entries { _ = book.add_company(entry) }
-  found = matches.find_matches(matches.profiles_of(entries_to_compare(book)))
+  found = matches.find_matches(matches.Survey(entries_to_compare(book), book.forwarding))
   suggest(book, found).map(it => (book.name(it.first), book.name(it.second), it.evidence.reasons))
 }
 

@@ -44,4 +44,6 @@ pub fn letters_of(text: Str) -> List<Char> {
   letters
 }
 
+pub fn spell(letters: [Char]) -> Text { letters.map(letter => "{letter}").join("") }
+
 expect plain_words("  O’Neil-Café, L.L.C.") == ["oneil", "cafe", "llc"]

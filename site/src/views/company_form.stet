@@ -32,7 +32,7 @@ pub view CompanyForm(id: CompanyId?) {
 
 // Catches a duplicate before it's made. Its link opens a new tab, so that the form is kept.
 view LookAlike(draft: Details) {
-  live found = matches_for(draft, store.profiles)
+  live found = matches_for(draft, store.survey.profiles)
 
   best = @found.first() else return
   company = store.book.survivor(best.first)

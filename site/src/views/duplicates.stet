@@ -2,6 +2,7 @@
 import icons { Icon }
 import ../app { Frame }
 import ../matching/matches { Confidence, Match, Reason }
+import ../matching/sharing { most_sharing }
 import ../matching/suggestions { Suggestion }
 import ../rules/details { CompanyId, Details, Field }
 import ../rules/rows { describe_records }
@@ -39,6 +40,7 @@ view Duplicates() at "/duplicates" in Frame {
     if store.suggestions.size > @limit {
       <button on.click={@limit += page_size}>"Show more"</button>
     }
+    <PassedOver/>
     <MarkedPairs/>
   </main>
 }
@@ -115,6 +117,26 @@ action mark_different(first: CompanyId, second: CompanyId) {
   done = "{store.book.name(first)} and {store.book.name(second)} won’t be suggested again"
   store.change(done, book => book.mark_different(first, second))
   await sleep(500ms)
+}
+
+view PassedOver() {
+  var shows_all = false
+  live values = store.survey.passed_over.map((it, typed) => "{it.0.label}: {typed}")
+  live shown = if @shows_all { @values.size } else { min(@values.size, page_size) }
+
+  if @values.is_empty() { return }
+  <section class="passed-over">
+    <h2>"Passed over"</h2>
+    <p class="muted">
+      "More than {most_sharing} companies share each of these, so it’s no reason to suggest a pair."
+    </p>
+    <ul class="list">
+      for at, value in @values[..@shown] key at { <li>{value}</li> }
+    </ul>
+    if @shown < @values.size {
+      <button on.click={@shows_all = true}>"Show all {@values.size.with_commas()}"</button>
+    }
+  </section>
 }
 
 view MarkedPairs() {

@@ -175,3 +175,15 @@ test "a street is a reason for fifty companies but not for more, and a merged on
   for button in ["Merge…", "Merge companies"] { tab.click(button) }
   expect tab.texts(css("nav .count")) == ["1225"] and tab.count(css(".passed-over")) == 0
 }
+
+test "the values that are passed over fit a phone, and a long list of them is shown on request" {
+  tab = open_with(List.filled_by(21 * 51, at => Details {
+    name: "Customer {at}",
+    website: "{"w".repeat(60)}{at % 21}.example",
+  }))
+
+  tab.resize(390, 800)
+  expect tab.is_visible("Nothing to review") and tab.count(css(".passed-over li")) == 20
+  tab.click("Show all 21")
+  expect tab.count(css(".passed-over li")) == 21 and not tab.overflows_horizontally(css("html"))
+}
