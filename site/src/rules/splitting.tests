@@ -29,17 +29,22 @@ test "each newer record needs an answer, and goes where it's told" {
   expect notes_of(book, birch) == ["Birch's", "Leaving"]
 }
 
-test "a field that was edited twice since the merge is asked about once" (side: Side) {
+test "a field that was edited twice since the merge is asked about twice" {
+  (first, second, phones): (Side, Side, (Str, Str)) = each(
+    (:leaves, :stays, ("444", "333")),
+    (:stays, :leaves, ("333", "444")),
+    (:leaves, :leaves, ("111", "444")),
+    (:stays, :stays, ("444", "222")),
+  )
   var (book, acme, birch) = two_companies()
-  book.merge(acme, birch, [:phone], now)
-  book.edit_field(acme, :phone, "33", now)
+  book.merge(acme, birch, if each(false, true) { [:phone] } else { [] }, now)
   book.edit_field(acme, :phone, "333", now)
+  book.edit_field(acme, :phone, "444", now)
   expect book.split(birch, Map()) fails Refusal.unanswered
   newer = book.newer_edits(birch)
-  expect newer.map(it => it.value) == ["333"]
-  book.split(birch, Map.of(newer, it => (it.id, side)))
-  expect book.value(acme, :phone) == if side == :stays { "333" } else { "111" }
-  expect book.value(birch, :phone) == if side == :stays { "222" } else { "333" }
+  expect newer.map(it => it.value) == ["333", "444"]
+  book.split(birch, Map.of(newer, it => (it.id, if it.value == "333" { first } else { second })))
+  expect book.value(acme, :phone) == phones.0 and book.value(birch, :phone) == phones.1
 }
 
 test "a phone that's corrected before a merge and again after it gets the first one back" (

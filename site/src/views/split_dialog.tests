@@ -191,3 +191,31 @@ test "the day of a merge can be read without a mouse" {
   exact = tab.attribute(css("time"), "title") else panic("the time has no title")
   expect tab.has_text(css("table"), exact)
 }
+
+test "two edits of a phone that are a week apart are both asked about, with their dates" {
+  set_time_limit(120s)
+  var book = Book()
+  acme = book.add_company(Details { name: "Acme", phone: "503-555-0111" })
+  birch = book.add_company(Details { name: "Birch", phone: "503-555-0222" })
+  book.merge(acme, birch, [], now)
+  tab = open_tab("/companies/{Int(acme)}")
+  tab.store(:unsent, "book", json.encode(book))
+  for phone in ["503-555-0333", "503-555-0444"] {
+    tab.click("Edit")
+    tab.type("Phone", phone)
+    tab.click("Save")
+    wait(24h * 7)
+  }
+
+  tab.reload()
+  tab.click("Split off Birch")
+  expect tab.texts(css(".questions .named")).map(it => "{it.cut('(').0}")
+    == ["Phone: 503-555-0333 Edit · 2 weeks ago ", "Phone: 503-555-0444 Edit · 1 week ago "]
+  answer(tab, 1, "Birch")
+  answer(tab, 2, "Acme")
+  expect tab.texts(css(".side-card dd:not(.gets)")) == ["503-555-0444", "503-555-0333"]
+  tab.click("Split companies")
+  expect tab.texts(css(".facts dd"))[0] == "503-555-0444"
+  tab.visit("/companies/{Int(birch)}")
+  expect tab.texts(css(".facts dd"))[0] == "503-555-0333"
+}
