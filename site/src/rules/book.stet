@@ -99,6 +99,12 @@ pub type Book {
   claim every method except [remember_row] { identical(@imported, old @imported) }
   claim every method except [move_record, remove_record, split] { identical(@moves, old @moves) }
   claim every method except [merge, split] { identical(@forwarding, old @forwarding) }
+  // Only a split may touch an edit that a split would ask about.
+  claim every method except [split] {
+    every change in old @changes {
+      if change is :edited(it) and not it.filing.shared_with.is_empty() { @changes.has(change) }
+    }
+  }
   claim every method except [edit_field, merge, split] { identical(@changes, old @changes) }
 
 pub Book is Json

@@ -92,7 +92,6 @@ fn Model.forget(edit self, record: RecordId) {
   @unfile(record)
   for stand_in in @stand_ins_of(record) { @unfile(stand_in) }
   @notes.retain(id => id != record)
-  @writes.retain(write => not (write.origin is :typed(id, _) and id == record))
 }
 
 // Returns the oldest first.
@@ -133,15 +132,7 @@ fn Model.bring_back_originals(edit self, leaving: CompanyId) {
   }
 }
 
-// An earlier edit of the field is forgotten, unless a merge has come between the two.
 fn Model.edit_field(edit self, id: RecordId, company: CompanyId, field: Field, text: Str) {
-  merges = @merges.filter((absorbed, _) => @survivor(absorbed) == company).values()
-  for write in @writes.filter(it => it.company == company and it.field == field) {
-    if write.origin is :typed(earlier, _) and merges.all(merge => merge.newer.has(earlier)) {
-      @forget(earlier)
-    }
-  }
-
   @add(id, company)
   @writes.push(Write { company, field, origin: :typed(id, text) })
 }

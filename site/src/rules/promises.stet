@@ -9,7 +9,7 @@ import ./filing { Filing, Side, is_shared_within_its_company }
 import ./forwarding { is_within_its_survivor, is_within_the_keeper }
 import ./importing { Outcome, Reading, import_rows }
 import ./records { Content, RecordId }
-import ./split_plan { carry_out, questions_for }
+import ./split_plan { Question, carry_out, questions_for }
 
 // There's a case for each method that changes a Book. An import is a run of these.
 pub type Step =
@@ -76,6 +76,11 @@ fn take_step(edit book: Book, step: Step) {
   }
 
   claim every it in (old book).imported { book.imported.has(it) }
+  claim if step is not :split(_, _) {
+    every change in (old book).changes {
+      if change is :edited(it) and not it.filing.shared_with.is_empty() { book.changes.has(change) }
+    }
+  }
 
   // Only a split changes what's inside a merged company.
   claim if step is not :split(_, _) {
@@ -397,6 +402,34 @@ pub fn a_split_gives_values_back(
   prove not gets_edit(before.changes, absorbed, answers, company == absorbed, field)
   prove source_after(book.changes, company, field) == source
   book.value(company, field)
+}
+
+// After an edit of a merged company, and any further edits and merges, the split of each merge that
+// made the company asks about that edit.
+pub fn a_split_asks_about_every_edit(
+  edit book: Book,
+  leaving: CompanyId,
+  field: Field,
+  value: Str,
+  now: Moment,
+  steps: [Step],
+) -> List<Question> {
+  require book.forwarding.is_merged(leaving) and every step in steps { step is not :split(_, _) }
+  claim if succeeds {
+    any question in result {
+      question.subject is :edited(it) and it.field == field and it.value == value and it.at == now
+    }
+  }
+
+  book.edit_field(book.survivor(leaving), field, value, now)
+  spec made = book.changes[book.changes.size - 1]
+  for step in steps {
+    invariant book.changes.has(made)
+
+    take_step(edit book, step)
+  }
+
+  questions_for(book, leaving)
 }
 
 // An edit that's made just before a split shows on the side that it's given to.

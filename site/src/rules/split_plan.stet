@@ -19,8 +19,10 @@ pub fn questions_for(book: Book, leaving: CompanyId) -> List<Question> {
   }
 
   claim every newer in book.newer_edits(leaving) {
-    any it in result { it.id == newer.id }
+    any it in result { it.id == newer.id and it.subject == :edited(newer) }
   }
+
+  claim every at in 1..result.size { Int(result[at - 1].id) <= Int(result[at].id) }
 
   // Nothing older is asked about, and each question shows what its answer will move.
   claim every it in result {
