@@ -19,7 +19,7 @@ The first visit opens a sample book, with duplicates to merge and a mistaken mer
 
 - **Companies, Contacts and Deals** are lists with a detail pane. Contacts, deals and notes are added on their company's page, and each has buttons to edit, move and delete it.
 - **Duplicates** shows pairs whose names, phones, addresses or websites look alike, and says why. Merge a pair, or mark it as different. For any other pair, choose "Merge with…" in a company's menu.
-- **Merges** lists every merge. Any one can be split, even from under later ones. You're asked who gets each contact, deal, note and edit of a company's field that's newer than the merge.
+- **Merges** lists every merge. Any one can be split, even from under later ones. You're asked who gets each contact, deal, note and edit of a company's field that's newer than the merge, oldest first. If a field was edited several times, each side shows the latest edit that it's given, or else its own value.
 - **Import and backup** reads companies, contacts, deals and notes from CSV, downloads or restores the whole book, and starts an empty one.
 - Ctrl+K or ⌘K searches companies, contacts and deals by name, and shows the other shortcuts. The latest change can be undone from its notice.
 

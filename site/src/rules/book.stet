@@ -225,17 +225,20 @@ pub fn Book.edit_field(edit self, company: CompanyId, field: Field, value: Str, 
   home = @open(company) else fail Refusal.no_such_company
   filing = Filing.under(home, @forwarding)
 
-  // A correction takes the place of the edit that it corrects, so that a split asks only once.
-  @changes.retain(
-    change => not (change is :edited(it) and it.field == field and it.filing == filing)
-  )
-  prove @changes == uncorrected(old @changes, filing, field)
-  proof a_correction_is_harmless(old @changes, @forwarding, filing, field)
-  proof a_correction_drops_no_merge(old @changes, filing, field)
-  prove every id: RecordId {
-    @changes.count(it => it.has_id(id)) <= (old @changes).count(it => it.has_id(id))
-  } by {
-    a_correction_repeats_no_id(old @changes, filing, field, id)
+  // A correction takes the place of the edit that it corrects. In a merged company, the two may be
+  // about different customers, so both are kept.
+  if filing.shared_with.is_empty() {
+    @changes.retain(
+      change => not (change is :edited(it) and it.field == field and it.filing == filing)
+    )
+    prove @changes == uncorrected(old @changes, filing, field)
+    proof a_correction_is_harmless(old @changes, @forwarding, filing, field)
+    proof a_correction_drops_no_merge(old @changes, filing, field)
+    prove every id: RecordId {
+      @changes.count(it => it.has_id(id)) <= (old @changes).count(it => it.has_id(id))
+    } by {
+      a_correction_repeats_no_id(old @changes, filing, field, id)
+    }
   }
 
   prove @changes.count(it => it.has_id(RecordId(@next_id))) == 0

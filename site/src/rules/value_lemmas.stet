@@ -66,7 +66,7 @@ spec fn uncorrected(changes: [Change], filing: Filing, field: Field) -> [Change]
   )
 }
 
-// The edits that a correction drops don't reach another company, and a split would leave them out.
+// The edits that a correction drops don't reach another company.
 proof fn a_correction_is_harmless(
   changes: [Change],
   forwarding: Forwarding,
@@ -87,8 +87,7 @@ proof fn a_correction_is_harmless(
   claim every leaving: CompanyId {
     every company: CompanyId {
       every shown: Field {
-        if forwarding.survivor(company) != forwarding.survivor(filing.home)
-            or filing.is_newer_than_merge(leaving) {
+        if forwarding.survivor(company) != forwarding.survivor(filing.home) {
           own_source(rest, leaving, company, shown) == own_source(changes, leaving, company, shown)
         }
       }
