@@ -91,6 +91,71 @@ test "a pick stays dropped when a later split gives its company a value again" {
   expect book.value(acme, :phone) == "100" and book.value(cedar, :phone) == "333"
 }
 
+test "a value that was in both stays with the company while one of its entries has it" (
+  field: Field,
+) {
+  var (book, acme, birch, cedar) =
+    three_companies(["", "503-555-0101", "503-555-0101"], field: field)
+  book.merge(acme, birch, [field], now)
+  book.merge(acme, cedar, [], now)
+  for side in Side.all {
+    expect preview(book, birch, Map(), side)?.details.get(field) == "503-555-0101"
+  }
+
+  book.split(birch, Map())
+  expect book.value(acme, field) == "503-555-0101" and book.value(birch, field) == "503-555-0101"
+  book.split(cedar, Map())
+  expect book.value(acme, field) == "" and book.value(cedar, field) == "503-555-0101"
+}
+
+test "a kept value that a split leaves blank gives way to the absorbed company's" {
+  (own, shown) = each(("", "503-555-0202"), ("503-555-0303", "503-555-0303"))
+  var (book, acme, birch, cedar) = three_companies([own, "503-555-0101", "503-555-0202"])
+  book.merge(acme, birch, [:phone], now)
+  book.merge(acme, cedar, [], now)
+  book.split(birch, Map())
+  expect book.value(acme, :phone) == shown
+}
+
+test "a blank that was kept on purpose stays blank" {
+  var (book, acme, birch, cedar) = three_companies(["", "503-555-0101", "503-555-0202"])
+  book.merge(acme, cedar, [], now)
+  book.merge(acme, birch, [:phone], now)
+  book.split(birch, Map())
+  expect book.value(acme, :phone) == ""
+}
+
+test "a value that an older merge takes is there for a later one, which keeps or picks it" {
+  var (book, acme, birch, cedar) = three_companies(["", "101", "202"])
+  dune = book.add_company(Details { name: "Dune", phone: "404" })
+  book.merge(acme, birch, [:phone], now)
+  book.merge(acme, cedar, [], now)
+  if each(false, true) {
+    book.merge(acme, dune, [], now)
+  } else {
+    book.merge(dune, acme, [:phone], now)
+  }
+
+  book.split(birch, Map())
+  expect book.value(book.survivor(acme), :phone) == "202"
+  book.split(cedar, Map())
+  expect book.value(book.survivor(acme), :phone) == "404"
+}
+
+test "an edit that leaves is made up for only by a merge that had kept it" {
+  var (book, acme, birch, cedar) = three_companies(["", "", "202"])
+  book.merge(acme, birch, [], now)
+  book.edit_field(acme, :phone, "444", now)
+  book.merge(acme, cedar, [], now)
+  (later, shown) = each((none, "202"), (some("555"), "555"), (some(""), ""))
+  if later is some(phone) { book.edit_field(acme, :phone, phone, now) }
+  book.split(birch, Map.of(book.newer_edits(birch), it => {
+    (it.id, if it.value == "444" { Side.leaves } else { Side.stays })
+  }))
+
+  expect book.value(acme, :phone) == shown and book.value(birch, :phone) == "444"
+}
+
 test "if nobody picks or types a blank, no split blanks a value that a company began with" (
   seed: u32,
 ) {

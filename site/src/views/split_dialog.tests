@@ -219,3 +219,22 @@ test "two edits of a phone that are a week apart are both asked about, with thei
   tab.visit("/companies/{Int(birch)}")
   expect tab.texts(css(".facts dd"))[0] == "503-555-0333"
 }
+
+test "when one of two companies with the same phone leaves, the preview and the page still show it" {
+  set_time_limit(120s)
+  var book = Book()
+  acme = book.add_company(Details { name: "Acme" })
+  birch = book.add_company(Details { name: "Birch", phone: "503-555-0101" })
+  cedar = book.add_company(Details { name: "Cedar", phone: "503-555-0101" })
+  book.merge(acme, birch, [:phone], now)
+  book.merge(acme, cedar, [], now)
+  tab = open_tab("/companies/{Int(acme)}")
+  tab.store(:unsent, "book", json.encode(book))
+  tab.click("Split off Birch")
+  expect tab.texts(css(".side-card dd:not(.gets)")) == ["503-555-0101", "503-555-0101"]
+  tab.click("Split companies")
+  tab.reload()
+  expect tab.texts(css(".facts dd"))[0] == "503-555-0101"
+  for button in ["Split off Cedar", "Split companies"] { tab.click(button) }
+  expect tab.texts(css(".facts dd"))[0] == "—"
+}
