@@ -2,7 +2,8 @@
 // whatever the page does.
 import json { Json }
 import ./changes {
-  Change, Edit, Merge, Source, find_source, is_picked, offered_source, own_source, source_after,
+  Change, Edit, Merge, Source, find_source, is_picked, kept_source, offered_source, own_source,
+  source_after,
 }
 import ./details { CompanyId, Details, Field }
 import ./filing { Filing, Side, fits_after_split, is_shared_within_its_company }

@@ -71,6 +71,17 @@ pub spec fn offered_source(changes: [Change], company: CompanyId, field: Field) 
   offered_source(earlier, company, field)
 }
 
+// Where the value comes from that the kept company brings to the merge that absorbed `company`.
+pub spec fn kept_source(changes: [Change], company: CompanyId, field: Field) -> Source {
+  latest = changes.last() else return :entered(company)
+  earlier = changes[..changes.size - 1]
+  if latest is :merged(it) and it.absorbed == company {
+    return source_after(earlier, it.kept, field)
+  }
+
+  kept_source(earlier, company, field)
+}
+
 pub fn find_source(changes: [Change], company: CompanyId, field: Field) -> Source {
   claim result == source_after(changes, company, field)
 

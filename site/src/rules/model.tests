@@ -32,8 +32,8 @@ type PlainMerge {
   missing: List<RecordId> = [],
 }
 
-// A value that's typed into a company's field, or copied there by a merge.
-type Origin = typed(RecordId, Text) | copied_from(CompanyId)
+// A value that's typed into a company's field, or that a merge copied there or left there.
+type Origin = typed(RecordId, Text) | copied_from(CompanyId) | kept_over(CompanyId)
 type Write { company: CompanyId, field: Field, origin: Origin }
 
 type Model {
@@ -53,12 +53,28 @@ fn Model.survivor(self, id: CompanyId) -> CompanyId {
 }
 
 fn Model.value(self, company: CompanyId, field: Field) -> Text {
+  @value_after(@writes, company, field)
+}
+
+// The value just after the merge that absorbed `other`.
+fn Model.merged_value(self, other: CompanyId, field: Field) -> Text {
+  at = @writes.find_where(it => it.field == field and it.is_merge_of(other))
+    else panic("a merge writes every field")
+  @value_after(@writes[..at + 1], @writes[at].company, field)
+}
+
+fn Write.is_merge_of(self, other: CompanyId) -> Bool {
+  @origin == :copied_from(other) or @origin == :kept_over(other)
+}
+
+fn Model.value_after(self, writes: [Write], company: CompanyId, field: Field) -> Text {
   var values = Map<CompanyId, Text>()
   for id, first in @entered { values[id] = first.get(field) }
-  for write in @writes.filter(it => it.field == field) {
+  for write in writes.filter(it => it.field == field) {
     values[write.company] = match write.origin {
       :typed(_, text) => text
       :copied_from(other) => values[other]
+      :kept_over(_) => values[write.company]
     }
   }
 
@@ -150,8 +166,9 @@ fn Model.merge(edit self, kept: CompanyId, absorbed: CompanyId, taken: [Field]) 
   for record in brought { @owners[record] = kept }
   originals = @owners.keys().filter(record => @owners[record] == kept)
   @merges[absorbed] = PlainMerge { kept, brought, originals }
-  for field in taken {
-    @writes.push(Write { company: kept, field, origin: :copied_from(absorbed) })
+  for field in Field.all {
+    origin: Origin = if taken.has(field) { :copied_from(absorbed) } else { :kept_over(absorbed) }
+    @writes.push(Write { company: kept, field, origin })
   }
 }
 
@@ -169,16 +186,22 @@ fn Model.split(edit self, leaving: CompanyId, answers: Answers) {
     @merges[absorbed].retain(record => moving.has(record) == goes)
   }
 
-  @writes.retain(write => write.origin != :copied_from(leaving))
+  @writes.retain(write => not write.is_merge_of(leaving))
   for edit write in @writes {
     if write.origin is :typed(id, _) and sent.has(id) { write.company = leaving }
   }
 
-  // A pick that has turned blank is dropped, oldest first.
-  for write in copy @writes {
-    :copied_from(other) = write.origin else continue
-    if @value(other, write.field) == "" and before.value(other, write.field) != "" {
-      @writes.retain(it => it != write)
+  // A merge whose value has turned blank goes over to its other company, oldest first.
+  for at, write in copy @writes {
+    (:copied_from(other) | :kept_over(other)) = write.origin else continue
+    if @merged_value(other, write.field) != "" or before.merged_value(other, write.field) == "" {
+      continue
+    }
+
+    if write.origin is :copied_from(_) {
+      @writes[at].origin = :kept_over(other)
+    } else if @value(other, write.field) != "" {
+      @writes[at].origin = :copied_from(other)
     }
   }
 }

@@ -178,3 +178,31 @@ test "if nobody picks or types a blank, no split blanks a value that a company b
     for id, first in book.entered { expect book.details(id).gaps_filled_by(first).is_empty() }
   }
 }
+
+test "if no merge or edit chooses a blank, a company has every field that any of its entries had" (
+  seed: u32,
+) {
+  var book = Book(), dice = random.new(seed)
+  ids = List.filled_by(
+    6,
+    _ => book.add_company(Details.from(_ => ["", "", "One", "Two"][dice.below(4)])),
+  )
+  for step in 0..40 {
+    (one, other) = (ids[dice.below(6)], book.survivor(ids[dice.below(6)]))
+    if dice.below(4) == 0 {
+      book.edit_field(one, Field.all[dice.below(Field.all.size)], "Edit {step}", now)
+    } else if not book.stands(one) {
+      book.split(one, Map.of(book.newer_edits(one), it => (it.id, Side.all[dice.below(2)])))
+    } else if one != other {
+      taken = Field.all.filter(
+        field => book.value(other, field) != ""
+          and (book.value(one, field) == "" or dice.below(2) == 0)
+      )
+      book.merge(one, other, taken, now)
+    }
+
+    for id, first in book.entered {
+      expect book.details(book.survivor(id)).gaps_filled_by(first).is_empty()
+    }
+  }
+}

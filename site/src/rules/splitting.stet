@@ -62,6 +62,16 @@ pub fn Book.split(edit self, leaving: CompanyId, answers: Answers) {
     }
   }
 
+  // No value that a remaining merge had kept or picked turns blank while either company has one.
+  claim every company: CompanyId {
+    every field: Field {
+      if @forwarding.is_merged(company) and @ends_blank(@changes, company, field) {
+        before.ends_blank(before.changes, company, field)
+          or (@offers_blank(@changes, company, field) and @keeps_blank(@changes, company, field))
+      }
+    }
+  }
+
   claim if succeeds { before.settles_picks(before.changes, @changes, leaving) }
 
   if not @forwarding.is_merged(leaving) { fail Refusal.not_merged }
@@ -142,6 +152,19 @@ spec fn Book.settles_picks(self, before: [Change], after: [Change], leaving: Com
 
 spec fn Book.offers_blank(self, changes: [Change], company: CompanyId, field: Field) -> Bool {
   @is_blank(offered_source(changes, company, field), field)
+}
+
+spec fn Book.keeps_blank(self, changes: [Change], company: CompanyId, field: Field) -> Bool {
+  @is_blank(kept_source(changes, company, field), field)
+}
+
+// Whether the value that survives the merge that absorbed `company` is blank.
+spec fn Book.ends_blank(self, changes: [Change], company: CompanyId, field: Field) -> Bool {
+  if is_picked(changes, company, field) {
+    @offers_blank(changes, company, field)
+  } else {
+    @keeps_blank(changes, company, field)
+  }
 }
 
 spec fn Book.is_blank(self, source: Source, field: Field) -> Bool {
