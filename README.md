@@ -80,8 +80,9 @@ These are **proved** of the book:
 - **A pair marked as different is never suggested again,** whatever is edited, merged or split afterward. “They’re different” covers every entry that's merged into either, and no other. A mark also covers whatever those entries are merged into later. Every match that's found between two separate companies is suggested, unless a mark covers them.
 - **Any merge can be split.** Every merge is on the list, and its split goes through exactly when you've said who gets each newer record and edit. The dialog's questions are about those, and nothing else.
 - **Splitting returns every original record to its original company.** After a merge, any further edits, moves and merges, and its split, each record that the two companies had is back with its own, or with whatever that has since been merged into. Any other record from before the merge is still with its company, unless it's been moved.
-- **A split gives each of the merge's two companies its own field values back,** after any further edits and merges. That doesn't cover a field for which the company made a pick in a later merge, or one whose newer edit you give to it.
-- **A split never turns another merge's pick into a blank.** A pick that would turn blank is dropped, and every other pick stays.
+- **A split gives each of the merge's two companies its own field values back,** after any further edits and merges. That doesn't cover a field for which the company made a pick in a later merge, one whose newer edit you give to it, or one that was blank in the kept company and that the split has another of its merges pick.
+- **A split never turns a value that another merge had kept or picked into a blank,** if that merge's other company has one. The merge then takes that one, and every other choice stays.
+- **A split asks about every edit of a company's field since its merge,** after any further edits and merges. Nothing but a split changes an edit that a split would ask about.
 - A split loses no record or edit, and gives each newer one to the side that you chose. With its box ticked, it marks the company that leaves as different from the one that it was merged into and the one that stays. It marks no other pair.
 - **A move loses nothing and copies nothing.** The record is with the chosen company and no other, and keeps its date and all that's in it. No other record changes, and no company does. A move is only refused if the record or the company has gone, or the record is there already.
 - **A moved record keeps its id,** which is all that its link holds, and is in the rows that the lists are drawn from under that id.
@@ -98,7 +99,7 @@ One rule is proved of the page itself, on Stet's experimental model of pages: de
 
 **Where the proofs stop:**
 
-- That a split gives back the original records and values is only proved if no other merge was split in between. With other splits, less is proved, and only of a record that has never been moved. It stays with some entry of the company that had it, and if it was added to a company with no merges, it comes back to that one.
+- That a split gives back the original records and values, and asks about every edit, is only proved if no other merge was split in between. With other splits, less is proved, and only of a record that has never been moved. It stays with some entry of the company that had it, and if it was added to a company with no merges, it comes back to that one.
 - It's only proved that a newer edit's value shows on the side that gets it if that edit was the last change before the split.
 - Nothing is proved of what the page draws, of the choices that it passes to the rules, or of saving the book and opening it again.
 - Undo, Restore and Start over replace the whole book, and only the rule about the counter covers them.
@@ -109,7 +110,7 @@ These are **only tested:**
 
 - Which pairs match, their reasons and their order, how phones and placeholders are read, and that a value that lost in a merge is still compared.
 - Which values are passed over, and that an imported book opens again. Random books with about 50 holders of each value are compared with a plain count, and sheets of rows that are alike in each way have their pairs bounded.
-- Just where records and values end up when several merges are split in any order, which value shows in place of a dropped pick, and the values in a split's preview. Random runs of notes, moves, edits, marks, merges and splits are compared with a plain model.
+- Just where records and values end up when several merges are split in any order, which value shows once a split has settled the other merges or shared out several edits of a field, and the values in a split's preview. Random runs of notes, moves, edits, marks, merges and splits are compared with a plain model.
 - That a record that's moved out of a merged company stays moved unless it's an original of the merge that's split. The same random runs cover that.
 - How a sheet is read: its rows, headings, amounts, stages, dates and faults, and whether two rows are the same.
 - Which company a row goes to, which of its records are already there, what's in those that are added, and that an import goes through if the book hasn't changed. Random sheets, between edits, deletions, moves, merges and splits, are compared with a plain model.
@@ -122,7 +123,7 @@ These are **only tested:**
 - “They’re different” marks every entry that's merged into one company against every entry of the other.
 - Unless its box is unticked, a split marks the company that leaves against the one that it was merged into, and against the one that stays, if that's another. It marks no other entry on either side.
 - A mark follows its two entries through later merges and splits.
-- If a split leaves blank a value that a remaining merge had picked, in any field, that pick is dropped for good, as if the kept company's value had been picked. Older merges are settled first, and later edits and picks still win. A value that was already blank stays picked, and so does one that changes to another value. The dialog's preview shows the result.
+- If a split leaves blank a value that a remaining merge had picked, in any field, that pick is dropped for good, as if the kept company's value had been picked. If it's a value that the merge had kept, or shown as “in both”, the merge takes the absorbed company's value, if it has one, as if that had been picked. Older merges are settled first, and later edits and picks still win. A value that was already blank stays blank, and one that changes to another value stays chosen. The dialog's preview shows the result.
 - An original record that was corrected while merged goes back with its corrections, and one that was deleted stays deleted.
 - A company can only be deleted when it has no records and no merges, and is then deleted at once, with Undo.
 - Escape discards a form, a move or an import's preview, as Cancel does.

@@ -9,7 +9,8 @@ import ./records { RecordId }
 pub data Edit { id: RecordId, filing: Filing, at: Moment, field: Field, value: Text }
 
 // `taken` lists the fields in which the absorbed company's value survived. A split that leaves one
-// of those values blank takes its field off the list.
+// of those values blank takes its field off the list, and one that leaves a kept value blank may
+// put its field on.
 pub data Merge { kept: CompanyId, absorbed: CompanyId, at: Moment, taken: List<Field> }
 
 pub type Change = edited(Edit) | merged(Merge)

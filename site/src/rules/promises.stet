@@ -2,7 +2,9 @@
 // those here are about any number of changes in any order. The page doesn't run this file.
 import ../matching/matches { Match }
 import ../matching/suggestions { Suggestion, suggest }
-import ./book { Answers, Book, gets_edit, keeps_origins, keeps_own_values, source_is_an_entry }
+import ./book {
+  Answers, Book, gains_pick, gets_edit, keeps_origins, keeps_own_values, source_is_an_entry,
+}
 import ./changes { Edit, Merge, own_source, source_after }
 import ./details { CompanyId, Details, Field }
 import ./filing { Filing, Side, is_shared_within_its_company }
@@ -349,7 +351,8 @@ pub fn any_merge_can_be_split(
 
 // After a merge, any further edits and merges, and then its split, each of the two companies has
 // the value that it had before the merge. That's unless it has taken the field in a later merge, or
-// its side is given a newer edit of the field, in which case this returns none.
+// its side is given a newer edit of the field, or it's the kept company, its value was blank, and
+// the split has another merge pick the field for it. In those last two cases this returns none.
 pub fn a_split_gives_values_back(
   edit book: Book,
   merge: Merge,
@@ -367,6 +370,7 @@ pub fn a_split_gives_values_back(
   claim if succeeds and result is some(value) { value == (old book).value(company, field) }
 
   absorbed = merge.absorbed
+  was_blank = book.value(company, field).is_empty()
   spec source = source_after(book.changes, company, field)
   proof source_is_an_entry(book.changes, book.forwarding, company, field)
   book.merge(merge.kept, absorbed, merge.taken, merge.at)
@@ -398,7 +402,12 @@ pub fn a_split_gives_values_back(
 
   spec before = book
   proof is_within_the_keeper(book.forwarding, merge.kept, absorbed)
+  unpicked = copy book.changes
   book.split(absorbed, answers)
+  if company == merge.kept and was_blank and gains_pick(unpicked, book.changes, company, field) {
+    return none
+  }
+
   prove not gets_edit(before.changes, absorbed, answers, company == absorbed, field)
   prove source_after(book.changes, company, field) == source
   book.value(company, field)

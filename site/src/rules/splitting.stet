@@ -117,7 +117,8 @@ pub fn Book.split(edit self, leaving: CompanyId, answers: Answers) {
 }
 
 // A field gets its own value back, unless its side is given a newer edit of it. If that value is
-// blank, a company that took in the pair later may have dropped its pick instead.
+// blank, a company that took in the pair later may have dropped its pick instead, and one that had
+// `leaving` in it may have been given a pick.
 spec fn Book.gives_values_back(
   self,
   before: [Change],
@@ -128,24 +129,46 @@ spec fn Book.gives_values_back(
   every company: CompanyId {
     every field: Field {
       own = own_source(before, leaving, company, field)
-      came_later = @forwarding.keeper(leaving) is some(keeper)
-        and keeper != company
+      is_settled = @forwarding.keeper(leaving) is some(keeper)
         and @forwarding.is_within(keeper, company)
+        and (keeper != company or gains_pick(@changes, after, company, field))
       source_after(after, company, field) == own
         or gets_edit(@changes, leaving, answers, @forwarding.is_within(company, leaving), field)
-        or (came_later and @is_blank(own, field))
+        or (is_settled and @is_blank(own, field))
     }
   }
 }
 
-// Every other merge keeps its picks, apart from those that weren't blank and now would be.
+// Whether a merge into `company` picks a field in `after` that it didn't pick in `before`.
+pub fn gains_pick(before: [Change], after: [Change], company: CompanyId, field: Field) -> Bool {
+  after.any(
+    change => change is :merged(it)
+      and it.kept == company
+      and it.taken.has(field)
+      and before.any(
+        earlier => earlier is :merged(was)
+          and was.absorbed == it.absorbed
+          and not was.taken.has(field)
+      )
+  )
+}
+
+// Every other merge keeps its choices, apart from those that weren't blank and now would be. There
+// it takes the absorbed company's value just if there is one.
 spec fn Book.settles_picks(self, before: [Change], after: [Change], leaving: CompanyId) -> Bool {
   every company: CompanyId {
     every field: Field {
-      is_blanked =
-        @offers_blank(after, company, field) and not @offers_blank(before, company, field)
+      was_picked = is_picked(before, company, field)
+      is_blanked = not @ends_blank(before, company, field)
+        and if was_picked {
+          @offers_blank(after, company, field)
+        } else {
+          @keeps_blank(after, company, field)
+        }
+
       is_picked(after, company, field)
-        == (company != leaving and is_picked(before, company, field) and not is_blanked)
+        == (company != leaving
+          and if is_blanked { not @offers_blank(after, company, field) } else { was_picked })
     }
   }
 }
@@ -249,8 +272,8 @@ fn Book.answer_about(self, id: RecordId, leaving: CompanyId, answers: Answers) -
   if @is_newer(id, try @records.get(id), leaving) { answers.get(id) } else { none }
 }
 
-// Drops the merge itself, which gives each side its own values back. A later merge may have picked
-// one of the values that go, so those are settled too, oldest first.
+// Drops the merge itself, which gives each side its own values back. A later merge may have kept or
+// picked one of the values that go, so those are settled too, oldest first.
 fn Book.refile_changes(self, leaving: CompanyId, answers: Answers) -> List<Change> {
   proved require @forwarding.is_merged(leaving)
   claim @gives_values_back(@changes, result, leaving, answers)
@@ -278,6 +301,7 @@ fn Book.refile_changes(self, leaving: CompanyId, answers: Answers) -> List<Chang
         proof follows_its_keeper(@forwarding, leaving, it.absorbed)
         proof is_within_the_keeper(@forwarding, leaving, it.absorbed)
         proof is_within_the_keeper(@forwarding, @forwarding.trails[leaving][0], it.absorbed)
+        proof leaves_with_its_own(@changes[..at], @forwarding, leaving)
         refiled.push(:merged(@settle(it, leaving, @changes[..at], refiled)))
       }
     }
@@ -290,22 +314,36 @@ fn Book.refile_edit(self, it: Edit, leaving: CompanyId, answers: Answers) -> Edi
   Edit { ..it, filing: it.filing.after_split(leaving, answers.get(it.id), @forwarding) }
 }
 
-// Drops the picks that the split leaves blank. `before` has the changes that are older than the
-// merge, and `after` has what the split makes of them.
+// A merge whose value the split leaves blank goes over to its other company. `before` has the
+// changes that are older than the merge, and `after` has what the split makes of them.
 fn Book.settle(self, merge: Merge, leaving: CompanyId, before: [Change], after: [Change]) -> Merge {
   proved require @leaves_others_alone(before, after, leaving)
+  proved require @forwarding.keeper(merge.absorbed) == merge.kept
   claim result == Merge { ..merge, taken: result.taken }
   claim every field: Field {
-    is_blanked = @is_blank(source_after(after, merge.absorbed, field), field)
-      and not @is_blank(source_after(before, merge.absorbed, field), field)
-    result.taken.has(field) == (merge.taken.has(field) and not is_blanked)
+    from = if merge.taken.has(field) { merge.absorbed } else { merge.kept }
+    is_blanked = @is_blank(source_after(after, from, field), field)
+      and not @is_blank(source_after(before, from, field), field)
+    result.taken.has(field)
+      == if is_blanked {
+        not @is_blank(source_after(after, merge.absorbed, field), field)
+      } else {
+        merge.taken.has(field)
+      }
   }
 
   // A value is slow to find, and no other merge's can have changed.
-  if not @forwarding.is_within(leaving, merge.absorbed) { return merge }
-  taken = merge.taken.filter(
-    field => @value_after(before, merge.absorbed, field).is_empty()
-      or not @value_after(after, merge.absorbed, field).is_empty()
-  )
+  proof is_within_the_keeper(@forwarding, leaving, merge.absorbed)
+  if not @forwarding.is_within(leaving, merge.kept) { return merge }
+  taken = Field.all.filter(field => {
+    from = if merge.taken.has(field) { merge.absorbed } else { merge.kept }
+    if @value_after(after, from, field).is_empty()
+        and not @value_after(before, from, field).is_empty() {
+      not @value_after(after, merge.absorbed, field).is_empty()
+    } else {
+      merge.taken.has(field)
+    }
+  })
+
   Merge { ..merge, taken }
 }

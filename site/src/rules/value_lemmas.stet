@@ -168,3 +168,22 @@ spec fn Book.leaves_others_alone(
     }
   }
 }
+
+// A merge changes none of the values of the company that it absorbs.
+proof fn leaves_with_its_own(changes: [Change], forwarding: Forwarding, leaving: CompanyId) {
+  require agree(changes, forwarding)
+  claim every company: CompanyId {
+    every field: Field {
+      if forwarding.is_within(company, leaving) {
+        own_source(changes, leaving, company, field) == source_after(changes, company, field)
+      }
+    }
+  }
+
+  latest = changes.last() else return
+  leaves_with_its_own(changes[..changes.size - 1], forwarding, leaving)
+  if latest is :merged(it) {
+    follows_its_keeper(forwarding, it.absorbed, leaving)
+    is_within_the_keeper(forwarding, it.kept, leaving)
+  }
+}
