@@ -1,4 +1,6 @@
 import test_tabs { css, open_tab, role }
+import ../rules/book { Book }
+import ./import_dialog { import_csv, open_book }
 
 with test_tabs
 
@@ -140,4 +142,41 @@ test "the browser asks before a half-written note is lost to a reload" {
   tab.type("New note", "Call on Monday")
   tab.reload()
   expect tab.browser_messages() == ["Leave site?"]
+}
+
+test "an imported email doesn't stop a new role from being saved, and a changed one is checked" {
+  set_time_limit(120s)
+  tab = open_book(Book())
+  import_csv(tab, """
+    Company,Contact,Email
+    Acme,Ann,n/a
+    Acme,Bo,bo@acme.example; bo@home.example
+    Acme,José,josé@acme.example
+    """)
+  tab.click(role(:link, "Acme"))
+  for name in ["Ann", "Bo", "José"] {
+    tab.click("Edit {name}")
+    tab.type("Role", "Buyer")
+    tab.click("Save")
+    expect tab.count(css("dialog")) == 0
+  }
+
+  saved: List<Text> = [
+    "Buyer · n/a",
+    "Buyer · bo@acme.example; bo@home.example",
+    "Buyer · josé@acme.example",
+  ]
+  expect tab.texts(css(".attached li small")) == saved
+  tab.click("Edit Ann")
+  tab.type("Email", "nope")
+  tab.click("Save")
+  expect tab.is_visible("Edit contact") and tab.texts(css(".attached li small")) == saved
+  tab.type("Email", "ann@acme.example")
+  tab.click("Save")
+  expect tab.texts(css(".attached li small"))[0] == "Buyer · ann@acme.example"
+  tab.click("Add contact")
+  tab.type("Name", "Cy")
+  tab.type("Email", "n/a")
+  tab.click("Save")
+  expect tab.is_visible("New contact")
 }
