@@ -1,3 +1,4 @@
+import random
 import test_tabs { css, open_tab, role }
 import ../rules/book { Book }
 import ./import_dialog { import_csv, open_book }
@@ -179,4 +180,44 @@ test "an imported email doesn't stop a new role from being saved, and a changed 
   tab.type("Email", "n/a")
   tab.click("Save")
   expect tab.is_visible("New contact")
+}
+
+const odd_pieces: List<Text> = [
+  "bo", "@", "@acme.example", "@münchen.example", "é", "; ", ", ", " ", "\n", "<", ">", "n/a", ".",
+  "山",
+]
+
+test "whatever a sheet gave a contact or a deal, renaming it is saved and changes nothing else" {
+  set_time_limit(120s)
+  var dice = random.new(1)
+  var sheet = "Company,Contact,Role,Email,Contact phone,Deal,Amount,Closing date"
+  for at in 0..12 {
+    cells = List.filled_by(3, _ => {
+      `"`
+        + List.filled_by(1 + dice.below(4), _ => odd_pieces[dice.below(odd_pieces.size)]).join("")
+        + `"`
+    })
+
+    sheet += "\nAcme,Old {at},{cells.join(",")}"
+  }
+
+  for at, cells in [",", "0.01,0001-01-01", "100000000000,12/31/9999"] {
+    sheet += "\nAcme,,,,,Old {at},{cells}"
+  }
+
+  tab = open_book(Book())
+  import_csv(tab, sheet)
+  before = tab.stored(:unsent, "book") else panic("the import is saved")
+  tab.click(role(:link, "Acme"))
+  for (list, field, count) in [("Contacts", "Name", 12), ("Deals", "Title", 3)] {
+    tab.click("{list} ({count})")
+    for at in 0..count {
+      tab.click("Edit Old {at}")
+      tab.type(field, "New {at}")
+      tab.press("enter")
+      expect tab.count(css("dialog")) == 0
+    }
+  }
+
+  expect tab.stored(:unsent, "book") == before.replace(`"Old `, `"New `)
 }
