@@ -51,7 +51,7 @@ Exactly one column has to be read as the company's name, and no two as the same 
 - An amount is from $0 to $100 billion. It may have a dollar sign in front, commas between thousands, and one or two digits of cents, as in 900, 12500.5 or $12,500.50. Blank means $0.
 - A stage is Lead, Qualified, Proposal, Won, Lost, Closed won or Closed lost. Blank means Lead.
 - A date is 2027-03-04 or, month first, 3/4/2027 or 03/04/2027. The year has four digits.
-- A contact with no name is named by its email. An email isn't checked.
+- A contact with no name is named by its email. An email isn't checked, and the contact's form only checks it once you change it.
 
 **Which company.** Rows are taken in order, and each sees what earlier ones added. Text is compared ignoring case and outer spaces, and amounts, stages and dates by what they mean. A row fits a company if its filled company cells all equal one set of details: those shown now, those first entered for it, or those first entered for a company that's merged into it. If one fits, it gets the row's records, which are newer than its merges. If none does, the row makes a new company. A contact, deal or note isn't added if the company has one that equals all the cells filled in for it.
 

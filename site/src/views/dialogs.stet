@@ -64,10 +64,12 @@ pub view FormDialog(
   on.submit,
   children: view(),
   is_wide: Bool = false,
+  // Whether the browser may refuse a field's value, such as an email that isn't one.
+  is_checked: Bool = true,
   beside_buttons: view(),
 ) {
   <dialog.AlertDialog aria-label={title} class.wide-dialog={is_wide} on.close={close()}>
-    <form on.input={note_entry()} on.submit={if can_submit { on.submit() }}>
+    <form novalidate={not is_checked} on.input={note_entry()} on.submit={if can_submit { on.submit() }}>
       <h2>{title}</h2>
       children()
       <footer>

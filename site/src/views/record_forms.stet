@@ -21,10 +21,13 @@ pub view RecordForm(target: Target, content: Content) {
 
 view ContactForm(title: Str, target: Target, contact: Contact) {
   var typed = contact
+
+  // A sheet can give a contact an email that the browser would refuse.
+  live is_new_email = trim(@typed.email) != trim(contact.email)
   live draft = Contact {
     name: trim(@typed.name),
     role: trim(@typed.role),
-    email: trim(@typed.email),
+    email: if @is_new_email { trim(@typed.email) } else { contact.email },
     phone: trim(@typed.phone),
   }
 
@@ -32,6 +35,7 @@ view ContactForm(title: Str, target: Target, contact: Contact) {
     title={title}
     submit="Save"
     can_submit={not @draft.name.is_empty()}
+    is_checked={@is_new_email}
     on.submit={save(target, :contact(@draft))}
   >
     <label>"Name" <input value={edit @typed.name} autofocus autocomplete="off"/></label>

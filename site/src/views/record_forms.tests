@@ -172,6 +172,9 @@ test "an imported email doesn't stop a new role from being saved, and a changed 
   tab.type("Email", "nope")
   tab.click("Save")
   expect tab.is_visible("Edit contact") and tab.texts(css(".attached li small")) == saved
+  tab.type("Email", "n/a")
+  tab.click("Save")
+  tab.click("Edit Ann")
   tab.type("Email", "ann@acme.example")
   tab.click("Save")
   expect tab.texts(css(".attached li small"))[0] == "Buyer · ann@acme.example"
