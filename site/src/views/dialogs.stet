@@ -69,7 +69,11 @@ pub view FormDialog(
   beside_buttons: view(),
 ) {
   <dialog.AlertDialog aria-label={title} class.wide-dialog={is_wide} on.close={close()}>
-    <form novalidate={not is_checked} on.input={note_entry()} on.submit={if can_submit { on.submit() }}>
+    <form
+      novalidate={not is_checked}
+      on.input={note_entry()}
+      on.submit={if can_submit { on.submit() }}
+    >
       <h2>{title}</h2>
       children()
       <footer>

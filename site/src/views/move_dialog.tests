@@ -4,7 +4,7 @@ import ../rules/details { Details }
 import ../rules/helpers { now }
 import ../rules/records { Contact }
 import ./files_dialog { choose_file }
-import ./import_dialog { open_book }
+import ./import_dialog { import_csv, open_book }
 
 with test_tabs
 
@@ -265,4 +265,28 @@ test "a move and a split both say that an original goes back, and a newer record
   expect contacts_at(tab, "Harbor Light Hotel") == ["Greta Lindqvist"]
   expect contacts_at(tab, "Harbour Light Hotel") == ["Colin Reyes"]
   expect contacts_at(tab, "Kestral Freight") == ["Priya Nair", "Amira Haddad"]
+}
+
+test "a whole name comes first in each search, which says when it has more than it shows" {
+  set_time_limit(120s)
+  tab = open_book(Book())
+  consultings = List.filled_by(50, at => "Consulting {at + 1}")
+  import_csv(tab, "Company,Contact\nAcme,Bo Park\n{consultings.join("\n")}\nING")
+  open_company(tab, "Acme")
+  for (buttons, typed) in [
+    ("More/Merge with…", "ING"), ("Search everything", " ING "), ("Move Bo Park", "ing"),
+  ] {
+    tab.press("escape")
+    for button in buttons.split('/') { tab.click(button) }
+    tab.type(css("dialog input"), "Consulting")
+    expect tab.texts(css("[role=option]")) == consultings and tab.count(css("dialog .more")) == 0
+    tab.type(css("dialog input"), typed)
+    expect tab.texts(css("[role=option]")) == ["ING"] + consultings[..49]
+    expect tab.texts(css("dialog .more")) == ["1 more match isn’t shown. Type more of the name."]
+  }
+
+  tab.press("enter")
+  tab.click("Move")
+  tab.visit("/contacts/2")
+  expect tab.texts(css("hgroup > *")) == ["Bo Park", "ING"]
 }
