@@ -1,12 +1,12 @@
 // The keyboard's shortcuts, and the palette that jumps to any company, contact or deal.
 import router
-import text_search
 import widgets/combobox
 import widgets/dialog
 import widgets/shortcuts { Command }
+import ../rules/searching { Findable, search }
 import ../store
 import ./dialogs
-import ./parts { dotted, most_offered }
+import ./parts { dotted }
 
 type Action = search | new_company | go(Href)
 
@@ -32,18 +32,21 @@ fn run(chosen: Action) {
   }
 }
 
-fn jump(address: Href, label: [Text]) -> Command<Action> {
-  Command { id: :go(address), label: dotted(label) }
+fn jump(address: Href, name: Text, details: [Text]) -> Findable<Command<Action>> {
+  label = dotted([name] + details)
+  Findable { item: Command { id: :go(address), label }, text: label, name }
 }
 
 // This isn't `shortcuts.Palette`, which would draw a row for every record in the book.
 pub view SearchPalette() {
   var typed = ""
-  live commands = @fixed.filter(command => command.id is not :search)
-    + store.companies.map(it => jump("/companies/{Int(it.id)}", [it.name, it.aliases, it.city]))
-    + store.contacts.map(it => jump("/contacts/{Int(it.id)}", [it.name, it.company]))
-    + store.deals.map(it => jump("/deals/{Int(it.id)}", [it.title, it.company]))
-  live found = @commands.filter(command => text_search.contains(command.label, @typed.trim()))
+  live commands = @fixed
+      .filter(it => it.id is not :search)
+      .map(it => Findable { item: it, text: it.label })
+    + store.companies.map(it => jump("/companies/{Int(it.id)}", it.name, [it.aliases, it.city]))
+    + store.contacts.map(it => jump("/contacts/{Int(it.id)}", it.name, [it.company]))
+    + store.deals.map(it => jump("/deals/{Int(it.id)}", it.title, [it.company]))
+  live found = search(@commands, @typed)
 
   <dialog.Dialog aria-label="Search everything" on.close={dialogs.close()}>
     <combobox.Combobox
@@ -52,7 +55,7 @@ pub view SearchPalette() {
       placeholder="Find a company, contact or deal"
       mode={:always_open}
       text={@typed}
-      options={@found[..min(@found.size, most_offered)]}
+      options={@found.shown.map(it => it.item)}
       on.input={@typed = value}
       on.pick={
         dialogs.close()

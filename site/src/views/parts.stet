@@ -3,17 +3,14 @@ import avatar { Avatar }
 import icons { Icon }
 import locale
 import router
-import text_search
 import extra/panes { Pane, Panes }
 import widgets/combobox
 import widgets/relative_time { RelativeTime }
 import ../rules/details { CompanyId, Field }
 import ../rules/records { Dollars, Stage }
 import ../rules/rows { CompanyRow }
+import ../rules/searching { Findable, search }
 import ../store
-
-// A combobox draws every option that it's given.
-pub const most_offered = 50
 
 pub fn money(amount: Dollars) -> Text {
   locale.money(amount, "USD", decimals: if amount.units % 100 == 0 { 0 } else { 2 })
@@ -80,9 +77,10 @@ pub view CompanyLink(id: CompanyId) {
 // Finds a listed company by any of its names.
 pub view CompanySearch(except: CompanyId, on.pick: CompanyId, row: view(CompanyRow)) {
   var typed = ""
-  live found = store.companies.filter(
-    it => it.id != except and text_search.contains("{it.name} {it.aliases}", @typed.trim())
-  )
+  live others = store.companies
+    .filter(it => it.id != except)
+    .map(it => Findable { item: it, text: "{it.name} {it.aliases}", name: it.name })
+  live found = search(@others, @typed)
 
   <combobox.Combobox
     aria-label="Other company"
@@ -90,7 +88,7 @@ pub view CompanySearch(except: CompanyId, on.pick: CompanyId, row: view(CompanyR
     placeholder="Type a name"
     mode={:always_open}
     text={@typed}
-    options={@found[..min(@found.size, most_offered)]}
+    options={@found.shown.map(it => it.item)}
     on.input={@typed = value}
     on.pick={on.pick(value.id)}
     row={row}
