@@ -22,10 +22,11 @@ The first visit opens a sample book, with duplicates to merge and a mistaken mer
 - **Merges** lists every merge. Any one can be split, even from under later ones. You're asked who gets each contact, deal, note and edit of a company's field that's newer than the merge, oldest first. If a field was edited several times, each side shows the latest edit that it's given, or else its own value.
 - **Import and backup** reads companies, contacts, deals and notes from CSV, downloads or restores the whole book, and starts an empty one.
 - Ctrl+K or ⌘K searches companies, contacts and deals by name, and shows the other shortcuts. The latest change can be undone from its notice.
+- That search, Move and "Merge with…" show fifty matches, and say how many more there are. A name that equals what you typed, ignoring case and outer spaces, comes first, and then any company that was entered under it before a merge.
 
 ## Moving a record
 
-Move asks which company gets a contact, deal or note, and then asks you to confirm. It searches the listed companies by name and shows the first fifty, as "Merge with…" does, and leaves out the one that has the record. Each is shown with its details, and those that share a name also with their records and the number in their link.
+Move asks which company gets a contact, deal or note, and then asks you to confirm. It searches the listed companies by name, as "Merge with…" does, and leaves out the one that has the record. Each is shown with its details, and those that share a name also with their records and the number in their link.
 
 - The record keeps its link, its date and all that's in it. If the company has one just like it, it then has both.
 - If another tab has deleted the record or the chosen company, or has put the record there already, nothing moves, and the page says why. If it has merged that company, the survivor gets the record.
@@ -91,6 +92,7 @@ These are **proved** of the book:
 - **No row is imported twice.** A row that the book remembers adds nothing, in that sheet or a later one, whatever is edited, deleted, moved, merged or split in between. Every row of an import is remembered, unless it's left out. Recognizing two rows as the same is only tested.
 - **An import changes and deletes nothing:** no company, record, edit, merge or mark.
 - **An import that goes through adds as many companies, contacts, deals and notes as its preview counted.** That's checked on every import, which is refused if it would differ from the preview. Each row that's been read from the sheet is added, already in the book or left out, and one with a fault is left out.
+- **A search puts a name that equals what's typed first,** and counts every match that it doesn't show. What the page gives it to search is only tested.
 - Saving a form erases no change that was made to its company or record while it was open.
 - The counter that numbers links never goes back, even on Undo, Restore or Start over. So an old link never opens a company that you add later in this browser. It can open one that a restored backup brings from another browser.
 - None of the book's own operations takes back a mark, and one that's refused changes nothing. Only those that are named in book.stet may add a mark, remember a row, or delete, rewrite or move a record. That holds for any that's added later, too.

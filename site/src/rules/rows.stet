@@ -71,6 +71,10 @@ fn empty_row(book: Book, id: CompanyId) -> CompanyRow {
   }
 }
 
+pub fn CompanyRow.other_names(self) -> List<Text> {
+  if @aliases.is_empty() { [] } else { @aliases.split_text(" · ").map(name => "{name}") }
+}
+
 pub fn aliases(book: Book, company: CompanyId) -> List<Text> {
   entries = book.entries_of(company)
   var names = List<Text>()

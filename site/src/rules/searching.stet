@@ -5,8 +5,8 @@ import unicode { name_key }
 // A combobox draws every option that it's given.
 const most_shown = 50
 
-// It's found by any part of its `text`. A command has no name.
-pub data Findable<T> { item: T, text: Text, name: Text = "" }
+// It's found by any part of its `text`. A command has no name, and a merged company has `aliases`.
+pub data Findable<T> { item: T, text: Text, name: Text = "", aliases: List<Text> = [] }
 
 // `more` counts the matches that aren't shown.
 pub data Found<T> { shown: List<Findable<T>>, more: Int }
@@ -22,8 +22,12 @@ pub fn search<T: Copy + Equal + Owned>(all: [Findable<T>], typed: Str) -> Found<
   claim result.more == 0 or result.shown.size == 50
   claim every it in result.shown { all.has(it) and it.matches(typed) }
 
-  found = all.filter(it => text_search.contains(it.text, typed.trim()))
-  Found { shown: found[..min(found.size, most_shown)], more: 0 }
+  (key, query) = (name_key(typed), unicode.trim(typed))
+  named = all.filter(it => name_key(it.name) == key)
+  others = all.filter(it => name_key(it.name) != key and text_search.contains(it.text, query))
+  found = named + others.sorted_by(it => not it.aliases.any(alias => name_key(alias) == key))
+  shown = found[..min(found.size, most_shown)]
+  Found { shown, more: found.size - shown.size }
 }
 
 spec fn Findable.matches(self, typed: Str) -> Bool {

@@ -6,7 +6,7 @@ import widgets/shortcuts { Command }
 import ../rules/searching { Findable, search }
 import ../store
 import ./dialogs
-import ./parts { dotted }
+import ./parts { MoreMatches, dotted }
 
 type Action = search | new_company | go(Href)
 
@@ -32,9 +32,14 @@ fn run(chosen: Action) {
   }
 }
 
-fn jump(address: Href, name: Text, details: [Text]) -> Findable<Command<Action>> {
+fn jump(
+  address: Href,
+  name: Text,
+  details: [Text],
+  aliases: [Text] = [],
+) -> Findable<Command<Action>> {
   label = dotted([name] + details)
-  Findable { item: Command { id: :go(address), label }, text: label, name }
+  Findable { item: Command { id: :go(address), label }, text: label, name, aliases }
 }
 
 // This isn't `shortcuts.Palette`, which would draw a row for every record in the book.
@@ -43,7 +48,14 @@ pub view SearchPalette() {
   live commands = @fixed
       .filter(it => it.id is not :search)
       .map(it => Findable { item: it, text: it.label })
-    + store.companies.map(it => jump("/companies/{Int(it.id)}", it.name, [it.aliases, it.city]))
+    + store.companies.map(
+      it => jump(
+        "/companies/{Int(it.id)}",
+        it.name,
+        [it.aliases, it.city],
+        aliases: it.other_names(),
+      )
+    )
     + store.contacts.map(it => jump("/contacts/{Int(it.id)}", it.name, [it.company]))
     + store.deals.map(it => jump("/deals/{Int(it.id)}", it.title, [it.company]))
   live found = search(@commands, @typed)
@@ -67,5 +79,6 @@ pub view SearchPalette() {
         if not command.keys.is_empty() { <shortcuts.KeyCaps keys={command.keys}/> }
       }
     </combobox.Combobox>
+    <MoreMatches count={@found.more}/>
   </dialog.Dialog>
 }

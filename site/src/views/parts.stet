@@ -77,9 +77,13 @@ pub view CompanyLink(id: CompanyId) {
 // Finds a listed company by any of its names.
 pub view CompanySearch(except: CompanyId, on.pick: CompanyId, row: view(CompanyRow)) {
   var typed = ""
-  live others = store.companies
-    .filter(it => it.id != except)
-    .map(it => Findable { item: it, text: "{it.name} {it.aliases}", name: it.name })
+  live others = store.companies.filter(it => it.id != except).map(it => Findable {
+    item: it,
+    text: "{it.name} {it.aliases}",
+    name: it.name,
+    aliases: it.other_names(),
+  })
+
   live found = search(@others, @typed)
 
   <combobox.Combobox
@@ -94,6 +98,14 @@ pub view CompanySearch(except: CompanyId, on.pick: CompanyId, row: view(CompanyR
     row={row}
     autofocus
   />
+  <MoreMatches count={@found.more}/>
+}
+
+pub view MoreMatches(count: Int) {
+  if count == 0 { return }
+  <p class="muted more" role="status">
+    "{count.with_noun("more match isn’t", "more matches aren’t")} shown. Type more of the name."
+  </p>
 }
 
 pub view StageBadge(stage: Stage) {
