@@ -92,7 +92,7 @@ dialog h2 { font-family: var(--font-heading); font-size: 1.4rem; overflow-wrap: 
 .wide-dialog footer { position: sticky; bottom: 0; margin: 0; padding-block: .85rem; background: var(--popover) }
 .wide-dialog footer label { flex: 1 1 18rem; align-self: center }
 .dialog-search { width: 100% }
-dialog:has(.dialog-search), dialog.move { width: 36rem; margin-top: 12vh }
+dialog:has(.dialog-search), dialog.move { width: 36rem; max-height: calc(88dvh - 1rem); margin-top: 12vh }
 dialog [role=listbox] { max-height: min(22rem, 50vh); overflow-y: auto }
 .move [role=option] { white-space: normal }
 .file-jobs li { flex-wrap: wrap }

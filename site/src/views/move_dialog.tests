@@ -290,3 +290,16 @@ test "a whole name comes first in each search, which says when it has more than 
   tab.visit("/contacts/2")
   expect tab.texts(css("hgroup > *")) == ["Bo Park", "ING"]
 }
+
+test "on a short phone, a search with more matches stays on the screen" {
+  var book = Book()
+  for at in 0..60 { _ = book.add_company(Details { name: "Consulting {at}" }) }
+  _ = book.add_record(CompanyId(1), :contact(Contact { name: "Bo Park" }), now)
+  tab = open_book(book)
+  tab.resize(390, 600)
+  tab.visit("/companies/1")
+  tab.click("Move Bo Park")
+  box = tab.bounding_box(css("dialog"))
+  expect tab.count(css(".more")) == 1 and box.y + box.height <= 600.0
+  tab.click("Cancel")
+}
