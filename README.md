@@ -9,10 +9,6 @@ A book of companies, contacts and deals for a small sales team. It finds the cus
 
 Serve the release at the top of a site, from a host that answers unknown paths with index.html.
 
-## A question for the owner
-
-**Should a split bring back a record that you've moved to another company?** The brief says that splitting returns every original record to its original company, and the ticket for Move makes no exception. So it does: if Birch is merged into Acme, and its contact Bo is then moved to Cedar, splitting that merge returns Bo to Birch. The page says so before the move and before the split. If a move should be final, the brief's rule needs that exception.
-
 ## Using it
 
 The first visit opens a sample book, with duplicates to merge and a mistaken merge to split.
@@ -82,7 +78,7 @@ These are **proved** of the book:
 - **Any merge can be split.** Every merge is on the list, and its split goes through exactly when you've said who gets each newer record and edit. The dialog's questions are about those, and nothing else.
 - **Splitting returns every original record to its original company.** After a merge, any further edits, moves and merges, and its split, each record that the two companies had is back with its own, or with whatever that has since been merged into. Any other record from before the merge is still with its company, unless it's been moved.
 - **A split gives each of the merge's two companies its own field values back,** after any further edits and merges. That doesn't cover a field for which the company made a pick in a later merge, one whose newer edit you give to it, or one that was blank in the kept company and that the split has another of its merges pick.
-- **A split never turns a value that another merge had kept or picked into a blank,** if that merge's other company has one. The merge then takes that one, and every other choice stays.
+- **A split never turns a value that another merge had kept or picked into a blank,** if that merge's other company has one. The merge then takes that one, and a choice whose value doesn't turn blank stays.
 - **A split asks about every edit of a company's field since its merge,** after any further edits and merges. Nothing but a split changes an edit that a split would ask about.
 - A split loses no record or edit, and gives each newer one to the side that you chose. With its box ticked, it marks the company that leaves as different from the one that it was merged into and the one that stays. It marks no other pair.
 - **A move loses nothing and copies nothing.** The record is with the chosen company and no other, and keeps its date and all that's in it. No other record changes, and no company does. A move is only refused if the record or the company has gone, or the record is there already.
@@ -94,7 +90,7 @@ These are **proved** of the book:
 - **An import that goes through adds as many companies, contacts, deals and notes as its preview counted.** That's checked on every import, which is refused if it would differ from the preview. Each row that's been read from the sheet is added, already in the book or left out, and one with a fault is left out.
 - **A search puts a name that equals what's typed first,** and counts every match that it doesn't show. What the page gives it to search is only tested.
 - Saving a form erases no change that was made to its company or record while it was open.
-- The counter that numbers links never goes back, even on Undo, Restore or Start over. So an old link never opens a company that you add later in this browser. It can open one that a restored backup brings from another browser.
+- The counter that numbers links never goes back, even on Undo, Restore or Start over. So an old link doesn't open a company that you add later in this browser, as long as the saved book can be read. It can open one that a restored backup brings from another browser.
 - None of the book's own operations takes back a mark, and one that's refused changes nothing. Only those that are named in book.stet may add a mark, remember a row, or delete, rewrite or move a record. That holds for any that's added later, too.
 
 One rule is proved of the page itself, on Stet's experimental model of pages: deleting a record waits until you've confirmed.
@@ -119,6 +115,22 @@ These are **only tested:**
 - That a backup reads back as it was written, and that one from the first version is still restored.
 - Everything else that the page draws and does: its lists and totals, the dialogs, which companies a move offers, the order of notes, links, saving, two tabs at once, Undo and an import's preview. The largest books in page tests have 5,002 companies, or 1,000 with 6,000 records.
 
+## Limits
+
+REVIEWS.md has an input for each of these, apart from the first.
+
+- **Size.** The browser has room for about 30,000 companies with nothing but names. Most such books open in a few seconds, and one with 1.5 million pairs takes ten. Matching still slows with the square of the names that start or end alike: 5,000 in one trade take a second, 30,000 take half a minute, and 28,000 with the same first and last word take about 100 seconds.
+- **A damaged saved book** is kept, and can't be discarded. If it's over half of the browser's room, nothing can be saved again, not even its backup. The link counter also starts again, so an old link can open a new company.
+- **A tab that ran out of room** can stay unable to save, even after Undo, if another tab has saved meanwhile. Restoring its backup would erase that tab's work.
+- **Sharing by backup** can send a link to the wrong company, if two people have each added one.
+- **A half-written note** vanishes if another tab deletes its company.
+- **A value that was imported on two lines** loses its line break when that field is edited, which joins its words.
+- **Notes that share a date,** as imported ones do, can change order when a record is deleted.
+- **A changed row** that's imported again adds a copy of a contact that you've moved to another company.
+- **A row that's imported during a mistaken merge** doesn't add a deal that the other company already has. Importing it again after the split doesn't add it either.
+- **A mark can hide a pair that nobody compared,** for as long as one of its entries is merged into another company.
+- **Matching** ignores what follows a city's comma, so Springfield, IL and Springfield, MA are one city. It misses some equal values: Suite 4-B and Suite 4B, a phone in letters, two phones on two lines, and an address with no spaces, as in Japanese.
+
 ## Where the brief was silent
 
 - Undo, Restore and Start over put another book in this one's place, so the rules don't reach across them. They're the only ways to take back a mark. A marked pair can still be merged by hand, after a warning.
@@ -131,7 +143,7 @@ These are **only tested:**
 - Escape discards a form, a move or an import's preview, as Cancel does.
 - A link only works with the book that it came from. Ids come from a counter, so in another book it can open another company.
 - The book is saved in one browser, which allows about 5 MB, so a team shares it by backup. A form saves just the fields that were changed in it. If another tab has changed one of those too, the save is refused and the form stays open.
-- A half-written note, a form with entries and a change that the browser had no room for are only in their tab, so the browser is told to ask before it closes or reloads. A phone may not ask.
+- A half-written note, a form with entries and a change that the browser had no room for are only in their tab, so the browser is told to ask before it closes or reloads. A phone may not ask, and nothing is asked for a note whose company another tab has deleted.
 - A backup that contradicts itself is refused whole, and isn't repaired. The order of its changes, which decides which value of a field shows, isn't checked. A saved book that can't be read gives way to the sample, and can be downloaded from Import and backup.
 - Amounts are in dollars, and the abbreviations that matching knows are English.
 
