@@ -182,8 +182,5 @@ proof fn leaves_with_its_own(changes: [Change], forwarding: Forwarding, leaving:
 
   latest = changes.last() else return
   leaves_with_its_own(changes[..changes.size - 1], forwarding, leaving)
-  if latest is :merged(it) {
-    follows_its_keeper(forwarding, it.absorbed, leaving)
-    is_within_the_keeper(forwarding, it.kept, leaving)
-  }
+  if latest is :merged(it) { is_within_the_keeper(forwarding, it.kept, leaving) }
 }
